@@ -1,0 +1,105 @@
+// A show's channels and cues, and the rules by which levels carry forward.
+import ./cue_number { CueNumber, precedes }
+
+// A percentage of full brightness.
+pub type Level = Int where 0 <= it <= 100
+
+pub type Seconds = Decimal(2)
+pub type FadeTime = Seconds where 0 <= it <= 86_400
+
+pub data Cue {
+  number: CueNumber,
+  label: Text = "",
+  fade: FadeTime = 3,
+  // There's one for each channel, which is none where the cue leaves that channel blank.
+  levels: List<Level?>,
+}
+
+// The cues are Frozen so that a copy of the show shares them.
+pub type Show { pub readonly channels: List<Text>, pub readonly cues: List<Frozen<Cue>> }
+  claim @channels.size > 0 and @cues.size > 0
+  claim every cue in @cues { cue.levels.size == @channels.size }
+  claim every row in 1..@cues.size { precedes(@cues[row - 1].number, @cues[row].number) }
+
+// Returns a show with channels of these names, and one blank cue.
+pub fn Show.new(take channels: List<Text>) -> Show {
+  require channels.size > 0
+
+  first = blank_cue("1", channels.size)
+  Show { channels, cues: [first] }
+}
+
+fn blank_cue(number: CueNumber, channel_count: Size) -> Frozen<Cue> {
+  blank: Level? = none
+  Frozen.of(Cue { number, levels: List.filled(channel_count, blank) })
+}
+
+// The carry-forward rule: where a channel is once the cues up to this row have run. The stage is
+// dark before the first cue.
+pub spec fn Show.look(self, row: Int, channel: Int) -> Int {
+  if row < 0 or row >= @cues.size { return 0 }
+  if @cues[row].levels.get(channel) is some(some(level)) { level } else { @look(row - 1, channel) }
+}
+
+// Returns the level that a channel has in this row's cue, whether it's set there or carried.
+pub fn Show.level(self, row: Size, channel: Size) -> Level {
+  require row < @cues.size and channel < @channels.size
+  claim result == @look(row, channel)
+
+  @cues[row].levels[channel] else @level_before(row, channel)
+}
+
+// Returns the level that the cues above this row leave a channel at.
+pub fn Show.level_before(self, row: Size, channel: Size) -> Level {
+  require row <= @cues.size and channel < @channels.size
+  claim result == @look(row - 1, channel)
+
+  for earlier in reverse 0..row {
+    invariant @look(earlier - 1, channel) == @look(row - 1, channel)
+
+    if @cues[earlier].levels[channel] is some(level) { return level }
+  }
+
+  0
+}
+
+// How far a change reaches. With `cue_only`, the next cue is given what it needs to undo it.
+pub type Reach = carry_forward | cue_only
+
+// Sets a channel's level in one cue, or makes it blank.
+pub fn Show.set_level(edit self, row: Size, channel: Size, level: Level?, reach: Reach) {
+  require row < @cues.size and channel < @channels.size
+
+  if reach is :cue_only and (level else @level_before(row, channel)) != @level(row, channel) {
+    @pin_in_next_cue(row, channel)
+  }
+
+  @write(row, channel, level)
+}
+
+// Has the next cue, if there is one, set this channel to the level that it has there now.
+fn Show.pin_in_next_cue(edit self, row: Size, channel: Size) {
+  if row + 1 < @cues.size { @write(row + 1, channel, @level(row + 1, channel)) }
+}
+
+fn Show.write(edit self, row: Size, channel: Size, level: Level?) {
+  @cues[row].edit_value(cue => cue.levels[channel] = level)
+}
+
+// Inserts a blank cue, which will be at this row.
+pub fn Show.insert_cue(edit self, row: Size) {
+  require row <= @cues.size
+
+  number = cue_number.between(@cues.get(row - 1)?.number, @cues.get(row)?.number)
+  @cues.insert(row, blank_cue(number, @channels.size))
+}
+
+pub fn Show.delete_cue(edit self, row: Size, reach: Reach) {
+  require row < @cues.size and @cues.size > 1
+
+  if reach is :cue_only {
+    for channel in 0..@channels.size { @set_level(row, channel, none, :cue_only) }
+  }
+
+  @cues.remove(row)
+}

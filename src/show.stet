@@ -38,7 +38,13 @@ fn blank_cue(number: CueNumber, channel_count: Size) -> Frozen<Cue> {
 // dark before the first cue.
 pub spec fn Show.look(self, row: Int, channel: Int) -> Int {
   if row < 0 or row >= @cues.size { return 0 }
-  if @cues[row].levels.get(channel) is some(some(level)) { level } else { @look(row - 1, channel) }
+  if @entry(row, channel) is some(level) { level } else { @look(row - 1, channel) }
+}
+
+// What a cue itself says about a channel, which is none if it's blank.
+pub spec fn Show.entry(self, row: Int, channel: Int) -> Level? {
+  cue = try @cues.get(row)
+  try cue.levels.get(channel)
 }
 
 // Returns the level that a channel has in this row's cue, whether it's set there or carried.
@@ -70,6 +76,25 @@ pub type Reach = carry_forward | cue_only
 pub fn Show.set_level(edit self, row: Size, channel: Size, level: Level?, reach: Reach) {
   require row < @cues.size and channel < @channels.size
 
+  claim @channels == old @channels and @cues.size == old @cues.size
+  claim @entry(row, channel) == level
+
+  // Nothing else is written, except that a cue-only change may fill a blank just below.
+  claim every r in 0..@cues.size {
+    every c in 0..@channels.size {
+      @entry(r, c) == (old self).entry(r, c)
+        or (c == channel and r == row)
+        or (c == channel and r == row + 1 and reach is :cue_only and (old self).entry(r, c) is none)
+    }
+  }
+
+  // After a cue-only change, every other cue looks as it did.
+  claim if reach is :cue_only {
+    every r in 0..@cues.size {
+      every c in 0..@channels.size { r == row or @look(r, c) == (old self).look(r, c) }
+    }
+  }
+
   if reach is :cue_only and (level else @level_before(row, channel)) != @level(row, channel) {
     @pin_in_next_cue(row, channel)
   }
@@ -90,12 +115,32 @@ fn Show.write(edit self, row: Size, channel: Size, level: Level?) {
 pub fn Show.insert_cue(edit self, row: Size) {
   require row <= @cues.size
 
+  claim @cues.size == old @cues.size + 1
+  claim every c in 0..@channels.size { @entry(row, c) is none }
+
+  // Every other cue is as it was, number included, and looks as it did.
+  claim every r in 0..(old @cues).size {
+    moved = if r < row { r } else { r + 1 }
+    @cues[moved] == (old @cues)[r]
+      and every c in 0..@channels.size { @look(moved, c) == (old self).look(r, c) }
+  }
+
   number = cue_number.between(@cues.get(row - 1)?.number, @cues.get(row)?.number)
   @cues.insert(row, blank_cue(number, @channels.size))
 }
 
 pub fn Show.delete_cue(edit self, row: Size, reach: Reach) {
   require row < @cues.size and @cues.size > 1
+
+  claim @cues.size == old @cues.size - 1
+
+  // After a cue-only deletion, every other cue looks as it did.
+  claim if reach is :cue_only {
+    every r in 0..@cues.size {
+      was_at = if r < row { r } else { r + 1 }
+      every c in 0..@channels.size { @look(r, c) == (old self).look(was_at, c) }
+    }
+  }
 
   if reach is :cue_only {
     for channel in 0..@channels.size { @set_level(row, channel, none, :cue_only) }

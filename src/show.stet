@@ -148,3 +148,9 @@ pub fn Show.delete_cue(edit self, row: Size, reach: Reach) {
 
   @cues.remove(row)
 }
+
+pub fn Show.set_fade(edit self, row: Size, fade: FadeTime) {
+  require row < @cues.size
+
+  @cues[row].edit_value(cue => cue.fade = fade)
+}

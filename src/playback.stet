@@ -1,0 +1,116 @@
+// Plays cues. Each channel follows a fade of its own, so a cue can take over some channels while
+// earlier cues go on moving the rest. The caller says what time it is.
+import ./show { Level, Show }
+
+pub type Milliseconds = Size
+
+// A level in finer steps, so that a slow fade moves smoothly.
+pub const steps_per_percent = 100
+pub type Intensity = Int where 0 <= it <= 100 * steps_per_percent
+
+pub data Fade {
+  from: Intensity,
+  to: Level,
+  start: Milliseconds,
+  length: Milliseconds,
+  // The row of the cue that began it, or none if the channel hasn't moved since playback began.
+  row: Size?,
+}
+
+pub fn Fade.is_running(self, now: Milliseconds) -> Bool { now < @start + @length }
+
+pub fn Fade.intensity(self, now: Milliseconds) -> Intensity {
+  // It leaves from where it should, never overshoots, and arrives on time.
+  spec goal = @to * steps_per_percent
+  claim if now == @start and @length > 0 { result == @from }
+  claim min(@from, goal) <= result <= max(@from, goal)
+  claim if now >= @start + @length { result == goal }
+
+  target = @to * steps_per_percent
+  if not @is_running(now) { return target }
+  if now <= @start { return @from }
+  @from + (target - @from) * (now - @start) / @length
+}
+
+pub type Playback {
+  // There's one for each channel.
+  pub readonly fades: List<Fade>,
+  // The row of the cue that's standing by, which is past the last row at the end of the show.
+  pub readonly next: Size,
+}
+
+// Whether every channel is at, or on its way to, the sheet's look for the last cue that was fired.
+pub spec fn Playback.follows(self, show: Show) -> Bool {
+  @fades.size == show.channels.size
+    and every channel, fade in @fades { fade.to == show.look(@next - 1, channel) }
+}
+
+// Stands by for the cue in this row, with the stage as the cues above it leave it.
+pub fn Playback.new(show: Show, row: Size) -> Playback {
+  require row <= show.cues.size
+  claim result.next == row and result.follows(show)
+
+  fades = List.filled_by(show.channels.size, channel => {
+    level = show.level_before(row, channel)
+    Fade { from: level * steps_per_percent, to: level, start: 0, length: 0, row: none }
+  })
+
+  Playback { fades, next: row }
+}
+
+// Fires the cue that's standing by.
+pub fn Playback.fire(edit self, show: Show, now: Milliseconds) {
+  require @next < show.cues.size and @fades.size == show.channels.size
+
+  claim @next == old @next + 1 and @fades.size == old @fades.size
+
+  // The cue takes each channel that it sets from where that is now, and leaves the other fades be.
+  claim every channel, fade in @fades {
+    earlier = (old @fades)[channel]
+    if show.entry(old @next, channel) is some(level) {
+      fade.from == earlier.intensity(now)
+        and fade.to == level
+        and fade.start == now
+        and fade.length == show.cues[old @next].fade.units * 10
+    } else {
+      fade == earlier
+    }
+  }
+
+  // No light jumps, unless the cue has a time of zero.
+  claim if show.cues[old @next].fade > 0 {
+    every channel, fade in @fades { fade.intensity(now) == (old @fades)[channel].intensity(now) }
+  }
+
+  claim if (old self).follows(show) { @follows(show) }
+
+  cue = show.cues[@next]
+  length = cue.fade.units * 10  // The units are hundredths of a second.
+  for channel, entry in cue.levels {
+    to = entry else continue
+    @fades[channel] = Fade {
+      from: @fades[channel].intensity(now),
+      to,
+      start: now,
+      length,
+      row: @next,
+    }
+  }
+
+  @next += 1
+}
+
+pub data RunningCue { row: Size, elapsed: Milliseconds, length: Milliseconds, channels: Size }
+
+// Lists the cues that still have a channel fading, with the latest first.
+pub fn Playback.running_cues(self, now: Milliseconds) -> List<RunningCue> {
+  var by_row = Map<Size, RunningCue>()
+  for fade in @fades {
+    if fade.row is some(row) and fade.is_running(now) {
+      first = RunningCue { row, elapsed: now - fade.start, length: fade.length, channels: 0 }
+      by_row.get_or_insert(row, first).channels += 1
+    }
+  }
+
+  by_row.values().sorted_by(cue => -cue.row)
+}

@@ -1,0 +1,87 @@
+import ./show { FadeTime }
+
+// Each cue is its fade time, and its levels for two channels.
+fn show_of(cues: [(FadeTime, Level?, Level?)]) -> Show {
+  var show = Show.new(["Sun", "Lamp"])
+  for row, (fade, sun, lamp) in cues {
+    if row > 0 { show.insert_cue(row) }
+    show.set_fade(row, fade)
+    show.set_level(row, 0, sun, :carry_forward)
+    show.set_level(row, 1, lamp, :carry_forward)
+  }
+
+  show
+}
+
+// Fires a cue at each of these times.
+fn fired_at(show: Show, times: [Milliseconds]) -> Playback {
+  var playback = Playback.new(show, 0)
+  for now in times { playback.fire(show, now) }
+  playback
+}
+
+fn Playback.stage(self, now: Milliseconds) -> List<Intensity> {
+  @fades.map(fade => fade.intensity(now))
+}
+
+test "a fade finishes on its own time under a cue that leaves its channel blank" {
+  playback = fired_at(show_of([(10, 100, none), (2, none, 50)]), [0, 4000])
+  expect playback.stage(4000) == [4000, 0]
+  expect playback.stage(5000) == [5000, 2500]
+  expect playback.stage(9999) == [9999, 5000]
+  expect playback.stage(10_000) == [10_000, 5000]
+  expect playback.running_cues(5000).map(cue => (cue.row, cue.elapsed)) == [(1, 1000), (0, 5000)]
+  expect playback.running_cues(10_000).is_empty()
+}
+
+test "a cue that sets zero takes the channel down from where it is" {
+  playback = fired_at(show_of([(10, 100, 100), (2, 0, none)]), [0, 4000])
+  expect playback.stage(4000) == [4000, 4000]
+  expect playback.stage(5000) == [2000, 5000]
+  expect playback.stage(20_000) == [0, 10_000]
+}
+
+test "a cue that repeats a level takes the channel over too" {
+  playback = fired_at(show_of([(10, 100, none), (1, 100, none)]), [0, 2000])
+  expect playback.stage(2500) == [6000, 0]
+  expect playback.running_cues(2500).map(cue => cue.row) == [1]
+}
+
+test "a time of zero snaps, even if the next cue is fired at the same instant" {
+  expect fired_at(show_of([(0, 100, none), (2, 0, none)]), [500, 500]).stage(1500) == [5000, 0]
+}
+
+test "playback can start partway through the show" {
+  show = show_of([(5, 30, 60), (5, none, 10), (5, 100, 100)])
+  expect Playback.new(show, 2).stage(0) == [3000, 1000]
+}
+
+type ShortTime = Int where 0 <= it <= 9
+
+// The model keeps no state. It looks back for the last cue that set the channel, and works out
+// where the channel was then. Each of `fired` is a time, a fade time and a level.
+fn modeled_level(fired: [(Int, Int, Level?)], now: Int) -> F64 {
+  (start, length, entry) = fired.last() else return 0.0
+  earlier = fired[..fired.size - 1]
+  level = entry else return modeled_level(earlier, now)
+  if now >= start + length { return F64(level) }
+  from = modeled_level(earlier, start)
+  from + (F64(level) - from) * F64(now - start) / F64(length)
+}
+
+test "overlapping fades match a model" (cues: List<(ShortTime, ShortTime, Level?, Level?)>) {
+  var rows = List<(FadeTime, Level?, Level?)>()
+  for (_, fade, sun, lamp) in cues { rows.push((FadeTime.units(fade * 100), sun, lamp)) }
+  show = show_of(rows)
+  var playback = Playback.new(show, 0), fired = List<(Int, Int, Level?)>(), now = 0
+  for (pause, fade, _, lamp) in cues {
+    now += pause * 300
+    playback.fire(show, now)
+    fired.push((now, fade * 1000, lamp))
+    for later in [now, now + 777, now + 9000] {
+      // Each fade rounds by less than a step.
+      error = F64(playback.stage(later)[1]) - modeled_level(fired, later) * 100.0
+      expect error.abs() < F64(fired.size)
+    }
+  }
+}

@@ -1,4 +1,5 @@
 // A show's channels and cues, and the rules by which levels carry forward.
+import json { Json }
 import ./cue_number { CueNumber, precedes }
 
 // A percentage of full brightness.
@@ -153,4 +154,42 @@ pub fn Show.set_fade(edit self, row: Size, fade: FadeTime) {
   require row < @cues.size
 
   @cues[row].edit_value(cue => cue.fade = fade)
+}
+
+// What a file holds. It may have been edited by hand, so it's checked before it becomes a Show.
+data SavedShow { channels: List<Text>, cues: List<Cue> }
+SavedShow is Json { is_saved = true }
+
+pub type Flaw = empty | wrong_level_count(CueNumber) | out_of_order(CueNumber)
+
+pub Flaw is Shown {
+  fn text(self) -> LogLine {
+    match self {
+      :empty => "a show needs a channel and a cue"
+      :wrong_level_count(number) => "cue {number} needs one level or null for each channel"
+      :out_of_order(number) => "cue {number} is out of order"
+    }
+  }
+}
+
+pub fn Show.to_json(self) -> Text {
+  json.encode(SavedShow { channels: @channels, cues: @cues.map(cue => cue.value) }) + "\n"
+}
+
+// An unknown field is refused, because the next save would drop it.
+pub fn Show.from_json(contents: [u8]) -> Show {
+  SavedShow { channels, cues } = json.decode_saved<SavedShow>(contents)
+  if channels.is_empty() or cues.is_empty() { fail Flaw.empty }
+  for row, cue in cues {
+    if cue.levels.size != channels.size { fail Flaw.wrong_level_count(cue.number) }
+    if row > 0 and not precedes(cues[row - 1].number, cue.number) {
+      fail Flaw.out_of_order(cue.number)
+    }
+  }
+
+  Show { channels, cues: cues.map(cue => Frozen.of(cue)) }
+}
+
+pub proof fn a_saved_show_reads_back(show: Show) {
+  claim (Show.from_json(show.to_json()) == show) catch _ { false }
 }

@@ -110,3 +110,27 @@ test "each edit changes just the looks that it should" (steps: List<(u8, Step)>)
     expect looks(show) == expected
   }
 }
+
+const saved = `{"channels":["Front"],"cues":[`
+  + `{"number":"1","label":"","fade":3.00,"levels":[0]},`
+  + `{"number":"2","label":"","fade":3.00,"levels":[null]}]}`
+
+test "a file keeps zero and blank apart" {
+  expect show_of([0, none]).to_json() == saved + "\n"
+  expect Show.from_json(saved) == show_of([0, none])
+}
+
+test "a damaged file is refused, with the reason" {
+  (good, bad, reason) = each(
+    ("[0]", "[101]", "0 to 100"),
+    ("[0]", "[0,0]", "needs one level or null for each channel"),
+    ("[0]", "[]", "needs one level or null for each channel"),
+    ("3.00", "-1", "cues[0].fade"),
+    (`"2"`, `"1"`, "is out of order"),
+    (`"2"`, `"two"`, "must be a cue number"),
+    ("label", "lable", "isn't known"),
+    (`["Front"]`, "[]", "needs a channel"),
+  )
+  outcome = Show.from_json(saved.replace(good, bad)).to_json() catch e { "refused: {e}" }
+  expect outcome.starts_with("refused") and outcome.contains(reason)
+}

@@ -1,0 +1,28 @@
+// What the sheet and the preview share as they draw.
+import extra/tui { Style }
+import ./show { FadeTime }
+
+pub const plain = Style {}
+pub const strong = Style { bold: true }
+pub const muted = Style { dim: true }
+
+pub fn align_left(text: Str, width: Size) -> Text {
+  shown = tui.truncate(text, width)
+  shown + " ".repeat(width - tui.display_width(shown))
+}
+
+pub fn align_right(text: Str, width: Size) -> Text {
+  shown = tui.truncate(text, width)
+  " ".repeat(width - tui.display_width(shown)) + shown
+}
+
+pub fn seconds_text(time: FadeTime) -> Text { time.text().without_trailing_zeros() }
+
+// Returns the first of `count` items to show when there's room for `visible` of them. It scrolls as
+// little as it can from `first` to keep `selected` in view.
+pub fn scrolled(first: Size, selected: Size, visible: Size, count: Size) -> Size {
+  require selected < count and 0 < visible <= count
+  claim result <= selected < result + visible <= count
+
+  first.clamp(max(selected + 1 - visible, 0), min(selected, count - visible))
+}

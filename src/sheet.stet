@@ -1,0 +1,89 @@
+// Draws the cue sheet, with cues down the side and channels across the top.
+import extra/tui { Frame, Style }
+import ./app { App }
+import ./drawing { align_left, align_right, muted, plain, scrolled, seconds_text, strong }
+
+// Only set levels are bold, so that they can be told apart without colors too.
+pub const set_style = Style { color: :yellow, bold: true }
+pub const carried_style = Style { color: :cyan }
+const selected_style = Style { bold: true, reverse: true }
+
+const heading_rows = 3
+const fade_width = 8
+
+// `side` is the width of all that's left of the levels.
+data Layout { number: Size, label: Size, side: Size, cell: Size, rows: Size, channels: Size }
+
+fn layout_for(app: App, frame: Frame) -> Layout {
+  var number = "Cue".size
+  for cue in app.show.cues { number = max(number, cue.number.size) }
+  label = (frame.columns / 6).clamp(5, 30)
+  side = number + label + fade_width + 4
+  room = max(frame.columns - side - 2, 0)
+  cell = (room / app.show.channels.size).clamp(6, 12)
+  Layout {
+    number,
+    label,
+    side,
+    cell,
+    rows: (frame.rows - heading_rows).clamp(1, app.show.cues.size),
+    channels: (room / cell).clamp(1, app.show.channels.size),
+  }
+}
+
+// Scrolls to the cursor, and draws the part of the sheet that fits.
+pub fn draw(edit frame: Frame, edit app: App) {
+  layout = layout_for(app, frame)
+  app.scroll.row = scrolled(app.scroll.row, app.cursor.row, layout.rows, app.show.cues.size)
+  app.scroll.channel =
+    scrolled(app.scroll.channel, app.cursor.channel, layout.channels, app.show.channels.size)
+
+  for y in 0..frame.rows { frame.put(layout.side - 1, y, "│", muted) }
+  draw_heading(edit frame, app, layout)
+  for offset in 0..layout.rows {
+    draw_cue(edit frame, app, layout, app.scroll.row + offset, heading_rows + offset)
+  }
+}
+
+fn side_text(layout: Layout, number: Str, label: Str, fade: Str) -> Text {
+  " {align_left(number, layout.number)} {align_left(label, layout.label)}"
+    + "{align_right(fade, fade_width)} "
+}
+
+fn draw_heading(edit frame: Frame, app: App, layout: Layout) {
+  frame.put(0, 1, side_text(layout, "Cue", "Label", "Fade"), strong)
+  frame.put(0, 2, "─".repeat(layout.side - 1) + "┼" + "─".repeat(frame.columns), muted)
+  for offset in 0..layout.channels {
+    channel = app.scroll.channel + offset
+    x = layout.side + offset * layout.cell + 1
+    style = if channel == app.cursor.channel { selected_style } else { strong }
+    frame.put(x, 0, align_right("{channel + 1}", layout.cell - 1), muted)
+    frame.put(x, 1, align_right(app.show.channels[channel], layout.cell - 1), style)
+  }
+
+  // Arrows point to the parts of the sheet that are out of sight.
+  if app.scroll.channel > 0 { frame.put(layout.side, 0, "◂", strong) }
+  if app.scroll.channel + layout.channels < app.show.channels.size {
+    frame.put(frame.columns - 1, 0, "▸", strong)
+  }
+
+  if app.scroll.row > 0 { frame.put(1, 0, "▴", strong) }
+  if app.scroll.row + layout.rows < app.show.cues.size { frame.put(2, 0, "▾", strong) }
+}
+
+fn draw_cue(edit frame: Frame, app: App, layout: Layout, row: Size, y: Size) {
+  cue = app.show.cues[row]
+  is_selected = row == app.cursor.row
+  side = side_text(layout, cue.number, cue.label, "{seconds_text(cue.fade)}s")
+  frame.put(0, y, side, if is_selected { selected_style } else { plain })
+
+  for offset in 0..layout.channels {
+    channel = app.scroll.channel + offset
+    level = app.show.level(row, channel)
+    is_set = cue.levels[channel] is not none
+    text = if is_set or level > 0 { "{level}" } else { "·" }
+    var style = if is_set { set_style } else { carried_style }
+    style.reverse = is_selected and channel == app.cursor.channel
+    frame.put(layout.side + offset * layout.cell + 1, y, align_right(text, layout.cell - 1), style)
+  }
+}

@@ -1,14 +1,25 @@
 // The state of the editor, and what the user can do to it. It knows nothing about keys, the screen
 // or the disk.
-import ./show { Show }
+import ./show { Level, Reach, Show }
 
 pub data Cursor { row: Size = 0, channel: Size = 0 }
+
+// A message about the last key, which stays until the next one.
+pub type Notice = info(Text) | problem(Text)
+
+pub type Mode =
+  | browsing
+  // The digits of a level are being typed.
+  | entering_level(digits: Text)
 
 pub type App {
   pub readonly show: Frozen<Show>,
   pub readonly cursor: Cursor = Cursor {},
   // The first row and channel that are on the screen.
   pub scroll: Cursor = Cursor {},
+  pub readonly reach: Reach = :carry_forward,
+  pub mode: Mode = :browsing,
+  pub notice: Notice? = none,
 }
 
 pub fn App.new(take show: Show) -> App { App { show: Frozen.of(show) } }
@@ -20,3 +31,40 @@ pub fn App.move_by(edit self, rows: Int, channels: Int) {
     channel: (@cursor.channel + channels).clamp(0, @show.channels.size - 1),
   }
 }
+
+// Every edit of the show goes through here.
+fn App.change(edit self, apply: nonblocking fn(edit Show)) { @show.edit_value(apply) }
+
+pub fn App.toggle_reach(edit self) {
+  @reach = if @reach is :cue_only { :carry_forward } else { :cue_only }
+}
+
+// Sets the level under the cursor, or makes it blank.
+pub fn App.set_level(edit self, level: Level?) {
+  (row, channel, reach) = (@cursor.row, @cursor.channel, @reach)
+  was_blank_below = @show.cues.get(row + 1) is some(next) and next.levels[channel] is none
+  @change(show => show.set_level(row, channel, level, reach))
+  if was_blank_below and @show.cues[row + 1].levels[channel] is some(restored) {
+    @notice =
+      :info("Cue {@show.cues[row + 1].number} now puts channel {channel + 1} back to {restored}.")
+  }
+}
+
+// Like a fader, the level stops at zero and at full.
+pub fn App.nudge_level(edit self, amount: Int) {
+  @set_level((@show.level(@cursor.row, @cursor.channel) + amount).clamp(0, 100))
+}
+
+// Sets the level that was typed. If that isn't a level, it returns false, and the typing goes on.
+pub fn App.enter_level(edit self, digits: Str) -> Bool {
+  level = parse_level(digits) else {
+    @notice = :problem("A level is from 0 to 100.")
+    return false
+  }
+
+  @mode = :browsing
+  @set_level(level)
+  true
+}
+
+fn parse_level(digits: Str) -> Level? { Level.of(try digits.to_int()) }

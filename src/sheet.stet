@@ -81,9 +81,13 @@ fn draw_cue(edit frame: Frame, app: App, layout: Layout, row: Size, y: Size) {
     channel = app.scroll.channel + offset
     level = app.show.level(row, channel)
     is_set = cue.levels[channel] is not none
-    text = if is_set or level > 0 { "{level}" } else { "·" }
+    var text = if is_set or level > 0 { "{level}" } else { "·" }
     var style = if is_set { set_style } else { carried_style }
-    style.reverse = is_selected and channel == app.cursor.channel
+    if is_selected and channel == app.cursor.channel {
+      style.reverse = true
+      if app.mode is :entering_level(digits) { (text, style) = ("{digits}_", selected_style) }
+    }
+
     frame.put(layout.side + offset * layout.cell + 1, y, align_right(text, layout.cell - 1), style)
   }
 }

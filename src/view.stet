@@ -1,23 +1,69 @@
 // What the screen shows, and what each key does.
 import extra/term_ui as ui
-import extra/tui { Run }
+import extra/tui { Run, Style }
 import ./app { App }
-import ./drawing { strong }
+import ./drawing { muted, strong }
 import ./sheet
 
 const page_rows = 10
+const nudge = 5
 
 // This runs again after every key or timer, so change the state only inside a handler, such as
 // `if ui.is_pressed(…)`.
-pub fn show(edit app: App, path: Path) {
-  ui.label(" {path.display()}", style: strong)
+pub fn screen(edit app: App, path: Path) {
+  // Any key dismisses a notice, and then goes on to its own handler.
+  ui.intercept_keys(_ => {
+    app.notice = none
+    false
+  })
+
+  title_line(app, path)
   ui.canvas((edit frame) => sheet.draw(edit frame, edit app))
   status_line(app)
+  match app.mode {
+    :browsing => browsing_keys(edit app)
+    :entering_level(digits) => level_keys(edit app, digits)
+  }
+}
+
+fn browsing_keys(edit app: App) {
+  hints([("0-9", "level"), ("x", "blank"), ("c", "cue only"), ("q", "quit")])
   if pressed_move(app) is some((rows, channels)) { app.move_by(rows, channels) }
+  if pressed_digit() is some(digit) { app.mode = :entering_level("{digit}") }
+  if is_typed('f') { app.set_level(100) }
+  if is_typed('z') { app.set_level(0) }
+  if is_typed('x') or ui.is_pressed(:delete) { app.set_level(none) }
+  if is_typed('+') or is_typed('=') { app.nudge_level(nudge) }
+  if is_typed('-') { app.nudge_level(-nudge) }
+  if is_typed('c') { app.toggle_reach() }
   if is_typed('q') { ui.quit() }
 }
 
+fn level_keys(edit app: App, digits: Str) {
+  hints([("Enter", "set"), ("arrows", "set and move"), ("c", "cue only"), ("Esc", "cancel")])
+  if pressed_digit() is some(digit) { app.mode = :entering_level("{digits}{digit}") }
+  if ui.is_pressed(:backspace) {
+    app.mode = if digits.size > 1 { :entering_level(digits[..digits.size - 1]) } else { :browsing }
+  }
+
+  if ui.is_pressed(:enter) { _ = app.enter_level(digits) }
+  if pressed_move(app) is some((rows, channels)) and app.enter_level(digits) {
+    app.move_by(rows, channels)
+  }
+
+  if is_typed('c') { app.toggle_reach() }
+  if ui.is_pressed(:escape) { app.mode = :browsing }
+}
+
 fn is_typed(letter: Char) -> Bool { ui.is_pressed(:char(letter)) }
+
+fn pressed_digit() -> Char? {
+  for digit in "0123456789".chars {
+    if is_typed(digit) { return digit }
+  }
+
+  none
+}
 
 // Returns how many rows and channels to move by, if a key that moves the cursor was pressed.
 fn pressed_move(app: App) -> (Int, Int)? {
@@ -34,9 +80,36 @@ fn pressed_move(app: App) -> (Int, Int)? {
   none
 }
 
+fn title_line(app: App, path: Path) {
+  ui.row(gap: 1, padding: (1, 0), () => {
+    ui.label(path.display(), style: strong, width: :fill)
+    match app.reach {
+      :carry_forward => ui.label(" CARRY FORWARD ", style: Style { color: :cyan, reverse: true })
+      :cue_only => ui.label(" THIS CUE ONLY ", style: Style { color: :magenta, reverse: true })
+    }
+  })
+}
+
+// Draws a line of keys, and what each one does.
+fn hints(keys: [(Str, Str)]) {
+  var runs = List<Run>()
+  for (key, action) in keys {
+    runs.push(Run { text: " {key}", style: strong })
+    runs.push(Run { text: " {action} ", style: muted })
+  }
+
+  ui.styled_text(runs, wraps: false)
+}
+
 fn status_line(app: App) {
   ui.row(gap: 1, padding: (1, 0), () => {
-    ui.label(describe_cell(app), width: :fill)
+    match app.notice {
+      some(:problem(message)) =>
+        return ui.text(message, style: Style { color: :red, bold: true }, width: :fill)
+      some(:info(message)) => ui.label(message, style: Style { color: :green }, width: :fill)
+      none => ui.label(describe_cell(app), width: :fill)
+    }
+
     ui.styled_text(
       [
         Run { text: "set ", style: sheet.set_style },

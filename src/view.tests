@@ -1,8 +1,11 @@
 // These tests type at the sample show, with no terminal.
 import extra/tui { Frame, Style }
 import ./app { Cursor }
+import ./show { Level }
 import ./templates
 
+const escape = "\x1b"
+const backspace = "\x7f"
 const down = "\x1b[B"
 const right = "\x1b[C"
 const end = "\x1b[F"
@@ -11,7 +14,9 @@ const page_down = "\x1b[6~"
 type Editor { app: App, session: ui.Session }
 
 fn Editor.frame(edit self) -> Frame {
-  @session.render((edit provider) => with ui.View = edit provider { show(edit @app, "show.json") })
+  @session.render((edit provider) => with ui.View = edit provider {
+    screen(edit @app, "show.json")
+  })
 }
 
 // Types the keys, and returns the text on the screen.
@@ -64,4 +69,47 @@ test "the status line says where a level comes from" {
   expect screen_after("jj").contains("Channel 1 at 0, set in this cue")
   expect screen_after("jjj").contains("Channel 1 at 0, carried from cue 3")
   expect screen_after("l").contains("Channel 2 at 0, not set yet")
+}
+
+// What the first five cues say about the house lights after these keys. They begin as 100, 50, 0
+// and two blanks.
+fn house_after(keys: Str) -> List<Level?> {
+  after(keys).app.show.cues[..5].map(cue => cue.levels[0])
+}
+
+test "a typed level is set by Enter, or by moving on" {
+  expect house_after("75\r") == [75, 50, 0, none, none]
+  expect house_after("1{down}2j3j4\r") == [1, 2, 3, 4, none]
+  expect house_after("75{backspace}\r") == [7, 50, 0, none, none]
+  expect screen_after("75").contains("75_")
+}
+
+test "a typed level can be abandoned" {
+  editor = after("75" + each(escape, backspace.repeat(3)))
+  expect editor.app.mode is :browsing and editor.app.show.value == templates.sample()
+}
+
+test "a level above 100 is refused, and can be corrected" {
+  expect screen_after("101\r").contains("A level is from 0 to 100.")
+  expect house_after("{"9".repeat(30)}\r") == [100, 50, 0, none, none]
+  expect house_after("101j{backspace}\r") == [10, 50, 0, none, none]
+}
+
+test "single keys set full, zero and blank, and nudge a level" {
+  expect house_after("zjxjfj-") == [0, none, 100, 95, none]
+  expect house_after("+j++j-") == [100, 60, 0, none, none]
+}
+
+test "a change carries forward, unless it's for this cue only" {
+  expect screen_after("jjj40jj").contains("at 40, carried from cue 4")
+  expect house_after(each("cjjj40\r", "jjj40c\r")) == [100, 50, 0, 40, 0]
+  expect house_after("cjjj++") == [100, 50, 0, 10, 0]
+  expect house_after("cjjx") == [100, 50, none, 0, none]
+  expect house_after("ccjjjf") == [100, 50, 0, 100, none]
+}
+
+test "the editor says what it gave the next cue, until the next key" {
+  screen = screen_after("cjjjf")
+  expect screen.contains("THIS CUE ONLY") and screen.contains("Cue 5 now puts channel 1 back to 0.")
+  expect not screen_after("cjjjfj").contains("now puts")
 }

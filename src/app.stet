@@ -1,16 +1,24 @@
 // The state of the editor, and what the user can do to it. It knows nothing about keys, the screen
 // or the disk.
-import ./show { Level, Reach, Show }
+import ./show { FadeTime, Level, Reach, Seconds, Show, seconds_text }
 
 pub data Cursor { row: Size = 0, channel: Size = 0 }
 
 // A message about the last key, which stays until the next one.
 pub type Notice = info(Text) | problem(Text)
 
+pub table Field | prompt: Str {
+  fade          | "Fade time in seconds:"
+  label         | "Cue label:"
+  channel_name  | "Channel name:"
+}
+
 pub type Mode =
   | browsing
   // The digits of a level are being typed.
   | entering_level(digits: Text)
+  // A new value is being typed into `draft`.
+  | entering(Field)
 
 pub type App {
   pub readonly show: Frozen<Show>,
@@ -19,6 +27,7 @@ pub type App {
   pub scroll: Cursor = Cursor {},
   pub readonly reach: Reach = :carry_forward,
   pub mode: Mode = :browsing,
+  pub draft: Text = "",
   pub notice: Notice? = none,
 }
 
@@ -68,3 +77,61 @@ pub fn App.enter_level(edit self, digits: Str) -> Bool {
 }
 
 fn parse_level(digits: Str) -> Level? { Level.of(try digits.to_int()) }
+
+pub fn App.value_of(self, field: Field) -> Text {
+  match field {
+    :fade => seconds_text(@show.cues[@cursor.row].fade)
+    :label => @show.cues[@cursor.row].label
+    :channel_name => @show.channels[@cursor.channel]
+  }
+}
+
+// A time is typed afresh, while a name is edited.
+pub fn App.begin_entry(edit self, field: Field) {
+  @draft = if field is :fade { "" } else { @value_of(field) }
+  @mode = :entering(field)
+}
+
+pub fn App.finish_entry(edit self, field: Field) {
+  cursor = @cursor
+  typed: Text = @draft.trim()
+  match field {
+    :fade => if not typed.is_empty() {
+      fade = parse_fade(typed) else {
+        @notice = :problem("A fade time is from 0 to 86400 seconds, such as 3, 2.5 or 0.25.")
+        return
+      }
+
+      @change(show => show.set_fade(cursor.row, fade))
+    }
+    :label => @change(show => show.set_label(cursor.row, typed))
+    :channel_name => @change(show => show.rename_channel(cursor.channel, typed))
+  }
+
+  @mode = :browsing
+}
+
+fn parse_fade(text: Str) -> FadeTime? { FadeTime.of(try Seconds.read(text.trim_suffix("s"))) }
+
+// Inserts a blank cue at this row, and moves to it.
+pub fn App.insert_cue(edit self, row: Size) {
+  @change(show => show.insert_cue(row))
+  @cursor.row = row
+}
+
+pub fn App.delete_cue(edit self) {
+  if @show.cues.size == 1 {
+    @notice = :problem("A show needs at least one cue.")
+    return
+  }
+
+  (row, reach) = (@cursor.row, @reach)
+  @notice = :info("Deleted cue {@show.cues[row].number}.")
+  @change(show => show.delete_cue(row, reach))
+  @cursor.row = min(row, @show.cues.size - 1)
+}
+
+pub fn App.add_channel(edit self) {
+  @change(show => show.add_channel())
+  @cursor.channel = @show.channels.size - 1
+}

@@ -1,6 +1,5 @@
 // What the sheet and the preview share as they draw.
 import extra/tui { Style }
-import ./show { FadeTime }
 
 pub const plain = Style {}
 pub const strong = Style { bold: true }
@@ -15,8 +14,6 @@ pub fn align_right(text: Str, width: Size) -> Text {
   shown = tui.truncate(text, width)
   " ".repeat(width - tui.display_width(shown)) + shown
 }
-
-pub fn seconds_text(time: FadeTime) -> Text { time.text().without_trailing_zeros() }
 
 // Returns the first of `count` items to show when there's room for `visible` of them. It scrolls as
 // little as it can from `first` to keep `selected` in view.

@@ -1,7 +1,8 @@
 // Draws the cue sheet, with cues down the side and channels across the top.
 import extra/tui { Frame, Style }
 import ./app { App }
-import ./drawing { align_left, align_right, muted, plain, scrolled, seconds_text, strong }
+import ./drawing { align_left, align_right, muted, plain, scrolled, strong }
+import ./show { seconds_text }
 
 // Only set levels are bold, so that they can be told apart without colors too.
 pub const set_style = Style { color: :yellow, bold: true }

@@ -8,6 +8,8 @@ pub type Level = Int where 0 <= it <= 100
 pub type Seconds = Decimal(2)
 pub type FadeTime = Seconds where 0 <= it <= 86_400
 
+pub fn seconds_text(time: FadeTime) -> Text { time.text().without_trailing_zeros() }
+
 pub data Cue {
   number: CueNumber,
   label: Text = "",
@@ -154,6 +156,24 @@ pub fn Show.set_fade(edit self, row: Size, fade: FadeTime) {
   require row < @cues.size
 
   @cues[row].edit_value(cue => cue.fade = fade)
+}
+
+pub fn Show.set_label(edit self, row: Size, label: Str) {
+  require row < @cues.size
+
+  @cues[row].edit_value(cue => cue.label = label)
+}
+
+pub fn Show.rename_channel(edit self, channel: Size, name: Str) {
+  require channel < @channels.size
+
+  @channels[channel] = name
+}
+
+// Adds a channel after the last one. It has no name, and is blank in every cue.
+pub fn Show.add_channel(edit self) {
+  @channels.push("")
+  for edit shared_cue in @cues { shared_cue.edit_value(cue => cue.levels.push(none)) }
 }
 
 // What a file holds. It may have been edited by hand, so it's checked before it becomes a Show.

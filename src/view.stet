@@ -1,7 +1,7 @@
 // What the screen shows, and what each key does.
 import extra/term_ui as ui
 import extra/tui { Run, Style }
-import ./app { App }
+import ./app { App, Field }
 import ./drawing { muted, strong }
 import ./sheet
 
@@ -19,15 +19,23 @@ pub fn screen(edit app: App, path: Path) {
 
   title_line(app, path)
   ui.canvas((edit frame) => sheet.draw(edit frame, edit app))
-  status_line(app)
+  if app.mode is not :entering(_) or app.notice is not none { status_line(app) }
   match app.mode {
     :browsing => browsing_keys(edit app)
     :entering_level(digits) => level_keys(edit app, digits)
+    :entering(field) => prompt(edit app, field)
   }
 }
 
 fn browsing_keys(edit app: App) {
-  hints([("0-9", "level"), ("x", "blank"), ("c", "cue only"), ("q", "quit")])
+  hints([
+    ("0-9", "level"),
+    ("x", "blank"),
+    ("t", "time"),
+    ("i", "insert"),
+    ("c", "cue only"),
+    ("q", "quit"),
+  ])
   if pressed_move(app) is some((rows, channels)) { app.move_by(rows, channels) }
   if pressed_digit() is some(digit) { app.mode = :entering_level("{digit}") }
   if is_typed('f') { app.set_level(100) }
@@ -36,6 +44,13 @@ fn browsing_keys(edit app: App) {
   if is_typed('+') or is_typed('=') { app.nudge_level(nudge) }
   if is_typed('-') { app.nudge_level(-nudge) }
   if is_typed('c') { app.toggle_reach() }
+  if is_typed('t') { app.begin_entry(:fade) }
+  if is_typed('n') { app.begin_entry(:label) }
+  if is_typed('N') { app.begin_entry(:channel_name) }
+  if is_typed('i') { app.insert_cue(app.cursor.row + 1) }
+  if is_typed('I') { app.insert_cue(app.cursor.row) }
+  if is_typed('d') { app.delete_cue() }
+  if is_typed('a') { app.add_channel() }
   if is_typed('q') { ui.quit() }
 }
 
@@ -52,6 +67,18 @@ fn level_keys(edit app: App, digits: Str) {
   }
 
   if is_typed('c') { app.toggle_reach() }
+  if ui.is_pressed(:escape) { app.mode = :browsing }
+}
+
+fn prompt(edit app: App, field: Field) {
+  ui.row(gap: 1, padding: (1, 0), () => {
+    ui.label(field.prompt, style: strong)
+    placeholder: Text = if field is :fade { app.value_of(field) } else { "" }
+    ui.autofocus(field.name)
+    if ui.text_input(field.name, edit app.draft, placeholder) { app.finish_entry(field) }
+  })
+
+  hints([("Enter", "set"), ("Ctrl-U", "clear"), ("Esc", "cancel")])
   if ui.is_pressed(:escape) { app.mode = :browsing }
 }
 

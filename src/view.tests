@@ -113,3 +113,38 @@ test "the editor says what it gave the next cue, until the next key" {
   expect screen.contains("THIS CUE ONLY") and screen.contains("Cue 5 now puts channel 1 back to 0.")
   expect not screen_after("cjjjfj").contains("now puts")
 }
+
+test "t sets a fade time" {
+  (typed, expected) = each(("2.5", "2.5"), ("0", "0"), (".25", "0.25"), ("90s", "90"), ("", "3"))
+  editor = after("t{typed}\r")
+  expect editor.app.value_of(:fade) == expected and editor.app.mode is :browsing
+}
+
+test "what isn't a fade time is refused" {
+  var editor = after("")
+  expect editor.press("t{each("-1", "soon", "0.001", "86401", ".", "s")}\r")
+    .contains("A fade time is")
+  _ = editor.press(escape)
+  expect editor.app.mode is :browsing and editor.app.show.value == templates.sample()
+}
+
+test "cues and channels can be named, with letters that are otherwise commands" {
+  expect after("n, dim quickly\r").app.show.cues[0].label == "Preset, dim quickly"
+  expect after("aNSpot\r").app.show.channels[12] == "Spot"
+  expect after("nOops{escape}").app.show.value == templates.sample()
+}
+
+test "a cue is inserted below or above the cursor, and selected" {
+  expect screen_after("i").contains("at 100, carried from cue 1")
+  expect after("igI").app.show.cues[..4].map(cue => cue.number) == ["0.5", "1", "1.5", "2"]
+  expect house_after("i7\r") == [100, 7, 50, 0, none]
+}
+
+test "deleting a cue follows the cue-only switch" {
+  expect house_after("jjd") == [100, 50, none, none, none]
+  expect house_after("cjjd") == [100, 50, 0, none, none]
+}
+
+test "the only cue can't be deleted" {
+  expect screen_after("G" + "d".repeat(16)).contains("A show needs at least one cue.")
+}

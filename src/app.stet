@@ -1,5 +1,6 @@
 // The state of the editor, and what the user can do to it. It knows nothing about keys, the screen
 // or the disk.
+import ./history { History }
 import ./show { FadeTime, Level, Reach, Seconds, Show, seconds_text }
 
 pub data Cursor { row: Size = 0, channel: Size = 0 }
@@ -20,6 +21,8 @@ pub type Mode =
   // A new value is being typed into `draft`.
   | entering(Field)
 
+data Version { show: Frozen<Show>, cursor: Cursor }
+
 pub type App {
   pub readonly show: Frozen<Show>,
   pub readonly cursor: Cursor = Cursor {},
@@ -29,6 +32,7 @@ pub type App {
   pub mode: Mode = :browsing,
   pub draft: Text = "",
   pub notice: Notice? = none,
+  history: History<Version> = History.new(),
 }
 
 pub fn App.new(take show: Show) -> App { App { show: Frozen.of(show) } }
@@ -41,8 +45,29 @@ pub fn App.move_by(edit self, rows: Int, channels: Int) {
   }
 }
 
-// Every edit of the show goes through here.
-fn App.change(edit self, apply: nonblocking fn(edit Show)) { @show.edit_value(apply) }
+fn App.version(self) -> Version { Version { show: @show, cursor: @cursor } }
+
+// Every edit of the show goes through here, so that it can be undone.
+fn App.change(edit self, apply: nonblocking fn(edit Show)) {
+  before = @version()
+  @show.edit_value(apply)
+  if @show != before.show { @history.record(before) }
+}
+
+pub fn App.undo(edit self) {
+  @restore(@history.undo(@version()), "There's nothing to undo.")
+}
+
+pub fn App.redo(edit self) {
+  @restore(@history.redo(@version()), "There's nothing to redo.")
+}
+
+fn App.restore(edit self, found: Version?, message_if_none: Str) {
+  match found {
+    some(version) => (@show, @cursor) = (version.show, version.cursor)
+    none => @notice = :problem(message_if_none)
+  }
+}
 
 pub fn App.toggle_reach(edit self) {
   @reach = if @reach is :cue_only { :carry_forward } else { :cue_only }
@@ -126,7 +151,7 @@ pub fn App.delete_cue(edit self) {
   }
 
   (row, reach) = (@cursor.row, @reach)
-  @notice = :info("Deleted cue {@show.cues[row].number}.")
+  @notice = :info("Deleted cue {@show.cues[row].number}. Press u to undo.")
   @change(show => show.delete_cue(row, reach))
   @cursor.row = min(row, @show.cues.size - 1)
 }

@@ -51,6 +51,8 @@ fn browsing_keys(edit app: App) {
   if is_typed('I') { app.insert_cue(app.cursor.row) }
   if is_typed('d') { app.delete_cue() }
   if is_typed('a') { app.add_channel() }
+  if is_typed('u') { app.undo() }
+  if is_typed('U') { app.redo() }
   if is_typed('q') { ui.quit() }
 }
 

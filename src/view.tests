@@ -148,3 +148,18 @@ test "deleting a cue follows the cue-only switch" {
 test "the only cue can't be deleted" {
   expect screen_after("G" + "d".repeat(16)).contains("A show needs at least one cue.")
 }
+
+test "each edit is undone and redone as a whole" {
+  var editor = after("jjj" + each("f", "cf", "cd", "i", "a", "t9\r", "n!\r", "N!\r"))
+  edited = editor.app.show.value
+  expect edited != templates.sample()
+  _ = editor.press("Gu")
+  expect editor.app.show.value == templates.sample() and editor.app.cursor == Cursor { row: 3 }
+  _ = editor.press("U")
+  expect editor.app.show.value == edited
+}
+
+test "an edit that changes nothing isn't an undo step, and a new edit ends redo" {
+  expect screen_after("fu").contains("nothing to undo")
+  expect screen_after("zu-U").contains("nothing to redo")
+}

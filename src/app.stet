@@ -20,6 +20,8 @@ pub type Mode =
   | entering_level(digits: Text)
   // A new value is being typed into `draft`.
   | entering(Field)
+  | confirming_quit
+  | confirming_overwrite
 
 data Version { show: Frozen<Show>, cursor: Cursor }
 
@@ -32,10 +34,22 @@ pub type App {
   pub mode: Mode = :browsing,
   pub draft: Text = "",
   pub notice: Notice? = none,
+  // The show as it was opened, or last saved.
+  pub readonly baseline: Frozen<Show>,
   history: History<Version> = History.new(),
 }
 
-pub fn App.new(take show: Show) -> App { App { show: Frozen.of(show) } }
+pub fn App.new(take show: Show) -> App {
+  opened = Frozen.of(show)
+  App { show: opened, baseline: opened }
+}
+
+pub fn App.has_unsaved_changes(self) -> Bool { @show != @baseline }
+
+pub fn App.mark_saved(edit self) {
+  @baseline = @show
+  @notice = :info("Saved.")
+}
 
 // The cursor stops at the edges of the sheet.
 pub fn App.move_by(edit self, rows: Int, channels: Int) {

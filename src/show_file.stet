@@ -7,3 +7,20 @@ pub fn load(path: Path) -> Show? {
   contents = io.read(path) catch io.Error { reason: :missing, .. } { return none }
   Show.from_json(contents)
 }
+
+pub data ChangedElsewhere {}
+
+// Saves the show, unless the file has come to hold something other than `expected`, as it does when
+// a second editor saves it.
+pub fn save(path: Path, show: Show, expected: Show) {
+  io.update(path, wait: 2s, had => {
+    if had is some(contents) {
+      found = Show.from_json(contents) catch _ { fail ChangedElsewhere {} }
+      if found != expected and found != show { fail ChangedElsewhere {} }
+    }
+
+    show.to_json().into_bytes()
+  })
+}
+
+pub fn overwrite(path: Path, show: Show) { io.save(path, show.to_json()) }

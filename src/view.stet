@@ -1,9 +1,11 @@
 // What the screen shows, and what each key does.
+import io
 import extra/term_ui as ui
 import extra/tui { Run, Style }
 import ./app { App, Field }
 import ./drawing { muted, strong }
 import ./sheet
+import ./show_file
 
 const page_rows = 10
 const nudge = 5
@@ -21,19 +23,22 @@ pub fn screen(edit app: App, path: Path) {
   ui.canvas((edit frame) => sheet.draw(edit frame, edit app))
   if app.mode is not :entering(_) or app.notice is not none { status_line(app) }
   match app.mode {
-    :browsing => browsing_keys(edit app)
+    :browsing => browsing_keys(edit app, path)
     :entering_level(digits) => level_keys(edit app, digits)
     :entering(field) => prompt(edit app, field)
+    :confirming_quit => quit_dialog(edit app, path)
+    :confirming_overwrite => overwrite_dialog(edit app, path)
   }
 }
 
-fn browsing_keys(edit app: App) {
+fn browsing_keys(edit app: App, path: Path) {
   hints([
     ("0-9", "level"),
     ("x", "blank"),
     ("t", "time"),
     ("i", "insert"),
     ("c", "cue only"),
+    ("s", "save"),
     ("q", "quit"),
   ])
   if pressed_move(app) is some((rows, channels)) { app.move_by(rows, channels) }
@@ -53,7 +58,10 @@ fn browsing_keys(edit app: App) {
   if is_typed('a') { app.add_channel() }
   if is_typed('u') { app.undo() }
   if is_typed('U') { app.redo() }
-  if is_typed('q') { ui.quit() }
+  if is_typed('s') { save(edit app, path) }
+  if is_typed('q') {
+    if app.has_unsaved_changes() { app.mode = :confirming_quit } else { ui.quit() }
+  }
 }
 
 fn level_keys(edit app: App, digits: Str) {
@@ -84,6 +92,45 @@ fn prompt(edit app: App, field: Field) {
   if ui.is_pressed(:escape) { app.mode = :browsing }
 }
 
+fn save(edit app: App, path: Path, overwrites: Bool = false) {
+  app.mode = :browsing
+  {
+    if overwrites {
+      show_file.overwrite(path, app.show.value)
+    } else {
+      show_file.save(path, app.show.value, app.baseline.value)
+    }
+
+    app.mark_saved()
+  } catch e {
+    match e {
+      show_file.ChangedElsewhere(_) => app.mode = :confirming_overwrite
+      io.Error(reason) => app.notice = :problem("Not saved: {reason}")
+    }
+  }
+}
+
+fn quit_dialog(edit app: App, path: Path) {
+  ui.dialog("quit", "Save your changes?", () => {
+    hints([("y", "save and quit"), ("n", "discard them"), ("Esc", "go back")])
+    if is_typed('y') {
+      save(edit app, path)
+      if not app.has_unsaved_changes() { ui.quit() }
+    }
+
+    if is_typed('n') { ui.quit() }
+    if ui.is_pressed(:escape) { app.mode = :browsing }
+  })
+}
+
+fn overwrite_dialog(edit app: App, path: Path) {
+  ui.dialog("overwrite", "Something else has changed the file", () => {
+    hints([("o", "overwrite it"), ("Esc", "go back")])
+    if is_typed('o') { save(edit app, path, overwrites: true) }
+    if ui.is_pressed(:escape) { app.mode = :browsing }
+  })
+}
+
 fn is_typed(letter: Char) -> Bool { ui.is_pressed(:char(letter)) }
 
 fn pressed_digit() -> Char? {
@@ -112,6 +159,7 @@ fn pressed_move(app: App) -> (Int, Int)? {
 fn title_line(app: App, path: Path) {
   ui.row(gap: 1, padding: (1, 0), () => {
     ui.label(path.display(), style: strong, width: :fill)
+    if app.has_unsaved_changes() { ui.label("unsaved", style: Style { color: :yellow }) }
     match app.reach {
       :carry_forward => ui.label(" CARRY FORWARD ", style: Style { color: :cyan, reverse: true })
       :cue_only => ui.label(" THIS CUE ONLY ", style: Style { color: :magenta, reverse: true })

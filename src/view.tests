@@ -1,8 +1,11 @@
 // These tests type at the sample show, with no terminal.
+import system { FakeDisk }
 import extra/tui { Frame, Style }
 import ./app { Cursor }
 import ./show { Level }
 import ./templates
+
+with Fs, Disk, FileInfo, FileControl = FakeDisk.new()
 
 const escape = "\x1b"
 const backspace = "\x7f"
@@ -162,4 +165,38 @@ test "each edit is undone and redone as a whole" {
 test "an edit that changes nothing isn't an undo step, and a new edit ends redo" {
   expect screen_after("fu").contains("nothing to undo")
   expect screen_after("zu-U").contains("nothing to redo")
+}
+
+test "s saves the show" {
+  var editor = after("")
+  expect editor.press("z").contains("unsaved")
+  expect not editor.press("sis").contains("unsaved")
+  expect show_file.load("show.json") == editor.app.show.value
+}
+
+test "q asks only if there are changes to lose" {
+  expect after(each("q", "zsq", "zuq")).session.has_quit()
+}
+
+test "changes are saved, kept or discarded as the user answers" {
+  expect not after("zqq").session.has_quit() and after("zq{escape}").app.mode is :browsing
+  expect after("zqn").session.has_quit() and show_file.load("show.json") is none
+  editor = after("zqy")
+  expect editor.session.has_quit() and show_file.load("show.json") == editor.app.show.value
+}
+
+test "a save that fails says so, and doesn't quit" {
+  Fs.free_bytes = 0
+  var editor = after("")
+  expect editor.press("zqy").contains("Not saved")
+  expect editor.app.has_unsaved_changes() and not editor.session.has_quit()
+}
+
+test "one editor doesn't save over another's work without asking" {
+  var first = after("z"), second = after("i")
+  _ = first.press("s")
+  expect second.press("s").contains("Something else has changed the file")
+  expect show_file.load("show.json") == first.app.show.value
+  _ = second.press("o")
+  expect show_file.load("show.json") == second.app.show.value
 }

@@ -34,6 +34,17 @@ fn run_on_screen(edit app: App, path: Path) -> ui.Ending {
   ending
 }
 
+// After Ctrl-C or a closed terminal, nobody has said whether the changes are wanted. So they're
+// kept, but not in the show's own file.
+fn rescue_changes(app: App) {
+  if not app.has_unsaved_changes() { return }
+  copy_path = show_file.save_rescue_copy(app.show.value) catch e {
+    return io.print_error("cuesheet: couldn't keep your unsaved changes: {e}")
+  }
+
+  io.print_error("cuesheet: your unsaved changes are in {copy_path.display()}")
+}
+
 fn main() -> u8 {
   options = cli.read<Options>("cuesheet") catch e { return cli.report(e) }
   path: Path = if options.file is some(file) { file.path() } else { "sample-show.json" }
@@ -41,11 +52,15 @@ fn main() -> u8 {
   var app =
     App.new(saved else if options.file is none { templates.sample() } else { templates.blank() })
   ending = run_on_screen(edit app, path) catch e {
+    rescue_changes(app)
     return io.report(1, "cuesheet: can't use the terminal: {e}")
   }
 
   match ending {
     :quit => 0
-    :interrupted => 130  // as a shell reports Ctrl-C
+    :interrupted => {
+      rescue_changes(app)
+      130  // as a shell reports Ctrl-C
+    }
   }
 }

@@ -43,3 +43,25 @@ test "a file that isn't a show is refused, and left alone" {
   expect main() == 1 and Fs.files["sample-show.json"] == "shopping list"
   expect Log.lines.any(line => line.contains("can't open the show"))
 }
+
+test "a saved show is there the next time" {
+  run_as_written()
+  Stdin.after(1s, "n for act one\rsq")
+  expect main() == 0
+  Stdin.after(1s, "n!\rsq")
+  expect main() == 0
+  expect show_file.load("sample-show.json").map(show => copy show.cues[0].label)
+    == "Preset for act one!"
+}
+
+test "unsaved changes are kept in a new file after Ctrl-C or a hangup" {
+  run_as_written()
+  Stdin.after(1s, "i\x03")
+  expect main() == 130
+  Stdin.after(1s, "ii")
+  Signals.after(2s, :hup)
+  _ = main()
+  expect show_file.load("sample-show.json") is none
+  expect show_file.load("unsaved-show-1.json").map(show => show.cues.size) == 17
+  expect show_file.load("unsaved-show-2.json").map(show => show.cues.size) == 18
+}

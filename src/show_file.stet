@@ -24,3 +24,14 @@ pub fn save(path: Path, show: Show, expected: Show) {
 }
 
 pub fn overwrite(path: Path, show: Show) { io.save(path, show.to_json()) }
+
+// Saves a copy in the working folder, under a name that's free, and returns its path.
+pub fn save_rescue_copy(show: Show) -> Path {
+  var attempt = 0
+  loop {
+    attempt += 1
+    path: Path = "./unsaved-show-{attempt}.json"
+    io.save_new(path, show.to_json()) catch io.Error { reason: :exists, .. } { continue }
+    return path
+  }
+}

@@ -1,6 +1,7 @@
 // The state of the editor, and what the user can do to it. It knows nothing about keys, the screen
 // or the disk.
 import ./history { History }
+import ./playback { Milliseconds, Playback }
 import ./show { FadeTime, Level, Reach, Seconds, Show, seconds_text }
 
 pub data Cursor { row: Size = 0, channel: Size = 0 }
@@ -20,6 +21,7 @@ pub type Mode =
   | entering_level(digits: Text)
   // A new value is being typed into `draft`.
   | entering(Field)
+  | previewing(Playback)
   | confirming_quit
   | confirming_overwrite
 
@@ -30,6 +32,8 @@ pub type App {
   pub readonly cursor: Cursor = Cursor {},
   // The first row and channel that are on the screen.
   pub scroll: Cursor = Cursor {},
+  // The first channel that has a bar in the preview.
+  pub first_bar: Size = 0,
   pub readonly reach: Reach = :carry_forward,
   pub mode: Mode = :browsing,
   pub draft: Text = "",
@@ -173,4 +177,19 @@ pub fn App.delete_cue(edit self) {
 pub fn App.add_channel(edit self) {
   @change(show => show.add_channel())
   @cursor.channel = @show.channels.size - 1
+}
+
+// Shows the preview, standing by for the cue in this row.
+pub fn App.preview_from(edit self, row: Size) {
+  @mode = :previewing(Playback.new(@show.value, row))
+}
+
+pub fn App.fire_next_cue(edit self, now: Milliseconds) {
+  if edit @mode is :previewing(playback) {
+    if playback.next < @show.cues.size {
+      playback.fire(@show.value, now)
+    } else {
+      @notice = :info("That was the last cue. Press g to start again.")
+    }
+  }
 }

@@ -15,6 +15,11 @@ pub fn align_right(text: Str, width: Size) -> Text {
   " ".repeat(width - tui.display_width(shown)) + shown
 }
 
+pub fn align_center(text: Str, width: Size) -> Text {
+  shown = tui.truncate(text, width)
+  align_left(" ".repeat((width - tui.display_width(shown)) / 2) + shown, width)
+}
+
 // Returns the first of `count` items to show when there's room for `visible` of them. It scrolls as
 // little as it can from `first` to keep `selected` in view.
 pub fn scrolled(first: Size, selected: Size, visible: Size, count: Size) -> Size {

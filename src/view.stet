@@ -4,11 +4,14 @@ import extra/term_ui as ui
 import extra/tui { Run, Style }
 import ./app { App, Field }
 import ./drawing { muted, strong }
+import ./playback { Playback }
+import ./preview
 import ./sheet
 import ./show_file
 
 const page_rows = 10
 const nudge = 5
+const frame_time = 33ms
 
 // This runs again after every key or timer, so change the state only inside a handler, such as
 // `if ui.is_pressed(…)`.
@@ -20,12 +23,18 @@ pub fn screen(edit app: App, path: Path) {
   })
 
   title_line(app, path)
-  ui.canvas((edit frame) => sheet.draw(edit frame, edit app))
-  if app.mode is not :entering(_) or app.notice is not none { status_line(app) }
+  if app.mode is :previewing(playback) {
+    moving_bars(edit app, playback)
+  } else {
+    ui.canvas((edit frame) => sheet.draw(edit frame, edit app))
+  }
+
+  status_line(app)
   match app.mode {
     :browsing => browsing_keys(edit app, path)
     :entering_level(digits) => level_keys(edit app, digits)
     :entering(field) => prompt(edit app, field)
+    :previewing(playback) => preview_keys(edit app, playback.next)
     :confirming_quit => quit_dialog(edit app, path)
     :confirming_overwrite => overwrite_dialog(edit app, path)
   }
@@ -38,6 +47,7 @@ fn browsing_keys(edit app: App, path: Path) {
     ("t", "time"),
     ("i", "insert"),
     ("c", "cue only"),
+    ("p", "preview"),
     ("s", "save"),
     ("q", "quit"),
   ])
@@ -59,9 +69,8 @@ fn browsing_keys(edit app: App, path: Path) {
   if is_typed('u') { app.undo() }
   if is_typed('U') { app.redo() }
   if is_typed('s') { save(edit app, path) }
-  if is_typed('q') {
-    if app.has_unsaved_changes() { app.mode = :confirming_quit } else { ui.quit() }
-  }
+  if is_typed('p') { app.preview_from(app.cursor.row) }
+  if is_typed('q') { quit(edit app) }
 }
 
 fn level_keys(edit app: App, digits: Str) {
@@ -90,6 +99,39 @@ fn prompt(edit app: App, field: Field) {
 
   hints([("Enter", "set"), ("Ctrl-U", "clear"), ("Esc", "cancel")])
   if ui.is_pressed(:escape) { app.mode = :browsing }
+}
+
+fn moving_bars(edit app: App, playback: Playback) {
+  now = ui.elapsed().ms()
+
+  // The timer's only job is to make the view run again.
+  if playback.fades.any(fade => fade.is_running(now)) { _ = ui.every("frame", frame_time) }
+  ui.canvas((edit frame) => {
+    hidden = app.show.channels.size - preview.visible_channels(app.show.value, frame.columns)
+    app.first_bar = min(app.first_bar, hidden)
+    preview.draw(edit frame, app.show.value, playback, app.first_bar, now)
+  })
+}
+
+fn preview_keys(edit app: App, next: Size) {
+  hints([
+    ("Space", "GO"),
+    ("b", "back a cue"),
+    ("g", "from the top"),
+    ("←→", "scroll"),
+    ("p", "sheet"),
+    ("q", "quit"),
+  ])
+  if is_typed(' ') { app.fire_next_cue(ui.elapsed().ms()) }
+  if next > 0 and is_typed('b') { app.preview_from(next - 1) }
+  if is_typed('g') { app.preview_from(0) }
+  if pressed_move(app) is some((_, channels)) { app.first_bar = max(app.first_bar + channels, 0) }
+  if is_typed('p') or ui.is_pressed(:escape) { app.mode = :browsing }
+  if is_typed('q') { quit(edit app) }
+}
+
+fn quit(edit app: App) {
+  if app.has_unsaved_changes() { app.mode = :confirming_quit } else { ui.quit() }
 }
 
 fn save(edit app: App, path: Path, overwrites: Bool = false) {
@@ -179,21 +221,15 @@ fn hints(keys: [(Str, Str)]) {
 }
 
 fn status_line(app: App) {
-  ui.row(gap: 1, padding: (1, 0), () => {
-    match app.notice {
-      some(:problem(message)) =>
-        return ui.text(message, style: Style { color: :red, bold: true }, width: :fill)
-      some(:info(message)) => ui.label(message, style: Style { color: :green }, width: :fill)
-      none => ui.label(describe_cell(app), width: :fill)
+  ui.row(gap: 1, padding: (1, 0), () => match app.notice {
+    some(:problem(message)) => ui.text(message, Style { color: :red, bold: true }, width: :fill)
+    some(:info(message)) => ui.label(message, Style { color: :green })
+    none if app.mode is :previewing(_) => ui.label("")
+    none => {
+      ui.label(describe_cell(app), width: :fill)
+      ui.label("set", sheet.set_style)
+      ui.label("carried", sheet.carried_style)
     }
-
-    ui.styled_text(
-      [
-        Run { text: "set ", style: sheet.set_style },
-        Run { text: "carried", style: sheet.carried_style },
-      ],
-      wraps: false,
-    )
   })
 }
 

@@ -200,3 +200,55 @@ test "one editor doesn't save over another's work without asking" {
   _ = second.press("o")
   expect show_file.load("show.json") == second.app.show.value
 }
+
+// Lets time pass, and returns the levels that are printed under the preview's bars.
+fn Editor.levels_after(edit self, time: Duration) -> Text {
+  @session.advance(time)
+  text = @frame().text()
+  lines = text.lines()
+  floor = lines.find_where(line => line.contains("▔")) else panic("the preview isn't showing")
+  lines[floor + 1].words().list().join(" ")
+}
+
+test "the space bar fires a cue while an earlier one is still fading" {
+  var editor = after("jjjjp")
+  expect editor.levels_after(1m) == "0 70 85 70 50 90 100 0 0 20 0 0"
+  _ = editor.press(" ")  // The sunset takes 30 seconds.
+  expect editor.levels_after(12s) == "0 52 63 52 38 60 60 0 0 20 0 0"
+  both = editor.press(" ")  // The lamp takes 1.5 seconds, and brings channel 2 up to 60.
+  expect both.contains("18.0s  5 channels") and both.contains("1.5s  2 channels")
+  expect editor.levels_after(750ms) == "0 56 62 51 37 58 58 0 40 20 0 0"
+  expect editor.levels_after(17250ms) == "0 60 30 25 20 15 0 0 80 20 0 0"
+}
+
+test "a bar's height follows its level, and it's redrawn only while it moves" {
+  var editor = after("p "), heights = List<Int>()
+  for _ in 0..3 {
+    expect editor.session.next_timeout() is not none
+    editor.session.advance(1s)
+    heights.push(editor.frame().text().lines().count(line => line.char_list().get(5) == '█'))
+  }
+
+  expect heights == [3, 6, 10] and editor.session.next_timeout() is none
+}
+
+test "the preview goes back a cue, or to the top" {
+  var back = after("p   b"), top = after("Gpgb")
+  expect back.levels_after(0s) == "50 0 0 0 0 30 0 0 0 20 0 0"
+  expect top.levels_after(0s) == "0 0 0 0 0 0 0 0 0 0 0 0"
+}
+
+test "the preview stops at the last cue, and leaves the show as it was" {
+  var editor = after("p")
+  expect editor.press(" ".repeat(17)).contains("That was the last cue.")
+  expect editor.levels_after(30s) == "100 0 0 0 0 30 0 0 0 0 0 0"
+  _ = editor.press("zd{escape}")
+  expect editor.app.mode is :browsing and not editor.app.has_unsaved_changes()
+}
+
+test "the preview scrolls to channels that don't fit" {
+  var editor = after("{"a".repeat(30)}77\rp {end}ll")
+  expect editor.levels_after(3s).ends_with("0 77")
+  _ = editor.press("h")
+  expect editor.levels_after(0s).ends_with("0 0")
+}

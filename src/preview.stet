@@ -1,0 +1,121 @@
+// Draws the preview: a bar for each channel, the cue that's standing by and those that are fading.
+import extra/tui { Color, Frame, Style }
+import ./drawing { align_center, align_left, muted, plain, strong }
+import ./playback { Fade, Milliseconds, Playback, RunningCue, steps_per_percent }
+import ./show { Show, seconds_text }
+
+// A moving bar has the color of the cue that's moving it.
+const cue_colors: [Color; 5] = [:cyan, :magenta, :green, :red, :yellow]
+
+const partial_blocks: [Str; 9] = [" ", "▁", "▂", "▃", "▄", "▅", "▆", "▇", "█"]
+const full = 100 * steps_per_percent
+
+const axis_width = 5
+const min_slot_width = 4
+const max_slot_width = 14
+const caption_rows = 5
+
+// Returns how many bars fit in this many columns.
+pub fn visible_channels(show: Show, columns: Size) -> Size {
+  ((columns - axis_width - 1) / min_slot_width).clamp(1, show.channels.size)
+}
+
+pub fn draw(
+  edit frame: Frame,
+  show: Show,
+  playback: Playback,
+  first_channel: Size,
+  now: Milliseconds,
+) {
+  list_rows = (frame.rows / 5).clamp(2, 6)
+  height = max(frame.rows - caption_rows - list_rows - 2, 1)
+  count = visible_channels(show, frame.columns)
+  slot = ((frame.columns - axis_width - 1) / count).clamp(min_slot_width, max_slot_width)
+
+  frame.put(1, 0, describe_position(show, playback), strong)
+  frame.put(1, 2, "100", muted)
+  frame.put(3, height + 2, "0", muted)
+  for offset in 0..count {
+    channel = first_channel + offset
+    var column = Frame.new((slot - 1, height + caption_rows))
+    draw_bar(edit column, playback.fades[channel], height, now)
+    draw_caption(edit column, show, channel, playback.fades[channel], now)
+    frame.put_frame(axis_width + offset * slot, 2, column)
+  }
+
+  if first_channel > 0 { frame.put(axis_width - 2, height + 4, "◂", strong) }
+  if first_channel + count < show.channels.size {
+    frame.put(frame.columns - 1, height + 4, "▸", strong)
+  }
+
+  draw_running(edit frame, show, playback.running_cues(now), list_rows)
+}
+
+fn cue_style(row: Size) -> Style { Style { color: cue_colors[row % cue_colors.size] } }
+
+fn fade_style(fade: Fade, now: Milliseconds) -> Style {
+  if fade.row is some(row) and fade.is_running(now) { cue_style(row) } else { plain }
+}
+
+fn cue_title(show: Show, row: Size) -> Text {
+  "Cue {show.cues[row].number} {show.cues[row].label}".trim()
+}
+
+fn describe_position(show: Show, playback: Playback) -> Text {
+  next = playback.next
+  current: Text = if next == 0 { "Top of the show" } else { cue_title(show, next - 1) }
+  cue = show.cues.get(next) else return "Now: {align_left(current, 28)} End of the show"
+  "Now: {align_left(current, 28)} Next: {cue_title(show, next)} ({seconds_text(cue.fade)}s)"
+}
+
+// Draws a bar in the top `height` rows, to the nearest eighth of a row that's not below its level.
+// A dashed line marks where it's heading.
+fn draw_bar(edit frame: Frame, fade: Fade, height: Size, now: Milliseconds) {
+  style = fade_style(fade, now)
+  eighths = (fade.intensity(now) * height * 8).ceil_div(full)
+  target_row = (fade.to * height).ceil_div(100) - 1
+  for row in 0..height {
+    filled = (eighths - row * 8).clamp(0, 8)
+    if fade.is_running(now) and row == target_row and filled is 0 | 8 {
+      frame.put(0, height - 1 - row, "╌".repeat(frame.columns), Style {
+        ..style,
+        reverse: filled == 8,
+      })
+    } else {
+      frame.put(0, height - 1 - row, partial_blocks[filled].repeat(frame.columns), style)
+    }
+  }
+}
+
+// Under a bar are its level, its channel, and the cue that's moving it.
+fn draw_caption(edit frame: Frame, show: Show, channel: Size, fade: Fade, now: Milliseconds) {
+  (top, width) = (frame.rows - caption_rows, frame.columns)
+  style = fade_style(fade, now)
+  percent = (fade.intensity(now) + steps_per_percent / 2) / steps_per_percent
+  frame.put(0, top, "▔".repeat(width), muted)
+  frame.put(0, top + 1, align_center("{percent}", width), Style { ..style, bold: true })
+  frame.put(0, top + 2, align_center(show.channels[channel], width), plain)
+  frame.put(0, top + 3, align_center("{channel + 1}", width), muted)
+  if fade.row is some(row) and fade.is_running(now) {
+    frame.put(0, top + 4, align_center("Q{show.cues[row].number}", width), style)
+  }
+}
+
+// Lists the cues that are fading in the frame's last `rows` rows, with the time that each has left.
+fn draw_running(edit frame: Frame, show: Show, running: [RunningCue], rows: Size) {
+  track = max(frame.columns - 48, 4)
+  for index, cue in running.first_items(rows) {
+    y = frame.rows - rows + index
+    if index == rows - 1 and running.size > rows {
+      return frame.put(1, y, "and {running.size - index} earlier cues", muted)
+    }
+
+    done = track * cue.elapsed / cue.length
+    progress = "━".repeat(done) + "┈".repeat(track - done)
+    tenths = (cue.length - cue.elapsed).ceil_div(100)
+    remaining = "{tenths / 10}.{tenths % 10}s".pad_start(7)
+    channels = cue.channels.with_noun("channel", "channels")
+    title = align_left(cue_title(show, cue.row), 24)
+    frame.put(1, y, "{title} {progress}{remaining}  {channels}", cue_style(cue.row))
+  }
+}

@@ -22,6 +22,7 @@ pub type Mode =
   // A new value is being typed into `draft`.
   | entering(Field)
   | previewing(Playback)
+  | reading_help
   | confirming_quit
   | confirming_overwrite
 

@@ -13,6 +13,21 @@ const page_rows = 10
 const nudge = 5
 const frame_time = 33ms
 
+const help = """
+  arrows, h j k l  Move. PgUp, PgDn, Home, End, g and G jump
+  0-9, then Enter  Type a level from 0 to 100
+  f  z  +  -       Full, zero, up 5, down 5
+  x, Delete        Leave it blank, so the level above carries
+  c                Switch between carry forward and this cue only
+  t                Set the cue's fade time
+  n  N             Label the cue, name the channel
+  i  I  d          Insert a cue below, insert above, delete
+  a                Add a channel
+  u  U             Undo, redo
+  p                Preview from this cue. Space fires the next one
+  s  q             Save, quit
+  """
+
 // This runs again after every key or timer, so change the state only inside a handler, such as
 // `if ui.is_pressed(…)`.
 pub fn screen(edit app: App, path: Path) {
@@ -35,6 +50,7 @@ pub fn screen(edit app: App, path: Path) {
     :entering_level(digits) => level_keys(edit app, digits)
     :entering(field) => prompt(edit app, field)
     :previewing(playback) => preview_keys(edit app, playback.next)
+    :reading_help => help_dialog(edit app)
     :confirming_quit => quit_dialog(edit app, path)
     :confirming_overwrite => overwrite_dialog(edit app, path)
   }
@@ -42,8 +58,8 @@ pub fn screen(edit app: App, path: Path) {
 
 fn browsing_keys(edit app: App, path: Path) {
   hints([
+    ("?", "all keys"),
     ("0-9", "level"),
-    ("x", "blank"),
     ("t", "time"),
     ("i", "insert"),
     ("c", "cue only"),
@@ -68,6 +84,7 @@ fn browsing_keys(edit app: App, path: Path) {
   if is_typed('a') { app.add_channel() }
   if is_typed('u') { app.undo() }
   if is_typed('U') { app.redo() }
+  if is_typed('?') { app.mode = :reading_help }
   if is_typed('s') { save(edit app, path) }
   if is_typed('p') { app.preview_from(app.cursor.row) }
   if is_typed('q') { quit(edit app) }
@@ -150,6 +167,17 @@ fn save(edit app: App, path: Path, overwrites: Bool = false) {
       io.Error(reason) => app.notice = :problem("Not saved: {reason}")
     }
   }
+}
+
+fn help_dialog(edit app: App) {
+  ui.dialog("help", "Keys", width: :fixed(72), gap: 1, () => {
+    ui.column(padding: (1, 0), () => {
+      for line in help.lines() { ui.label(line) }
+    })
+
+    hints([("Esc", "go back")])
+    if ui.is_pressed(:escape) or is_typed('?') or is_typed('q') { app.mode = :browsing }
+  })
 }
 
 fn quit_dialog(edit app: App, path: Path) {

@@ -252,3 +252,7 @@ test "the preview scrolls to channels that don't fit" {
   _ = editor.press("h")
   expect editor.levels_after(0s).ends_with("0 0")
 }
+
+test "? lists the keys" {
+  expect screen_after("?").contains("Leave it blank") and after("?{escape}").app.mode is :browsing
+}

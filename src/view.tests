@@ -2,7 +2,7 @@
 import system { FakeDisk }
 import extra/tui { Frame, Style }
 import ./app { Cursor }
-import ./show { Level }
+import ./show { Level, Show }
 import ./templates
 
 with Fs, Disk, FileInfo, FileControl = FakeDisk.new()
@@ -255,4 +255,26 @@ test "the preview scrolls to channels that don't fit" {
 
 test "? lists the keys" {
   expect screen_after("?").contains("Leave it blank") and after("?{escape}").app.mode is :browsing
+}
+
+test "any keys leave a show that reads back, and can be undone to the start" (choices: List<u8>) {
+  var editor = after("")
+  for choice in choices {
+    events = editor.session.active_events()
+    editor.session.send_event(events[choice % events.size])
+    editor.session.advance(300ms)
+    _ = editor.frame()
+  }
+
+  expect Show.from_json(editor.app.show.to_json()) == editor.app.show.value
+  _ = editor.press(escape + "u".repeat(choices.size))
+  expect editor.app.show.value == templates.sample()
+}
+
+test "every screen can be drawn at any size" (columns: u8, rows: u8) {
+  var editor = after("")
+  editor.session.resize((Int(columns), Int(rows)))
+  for keys in ["N月光 ☾\r", "G{end}5", "t", "?", "gp         {end}", "q"] {
+    _ = editor.press(escape + keys)
+  }
 }

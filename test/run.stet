@@ -1,7 +1,6 @@
 // Types into the built program, PROGRAM, on a terminal of its own, and checks what it draws.
-//
-// Keep this to starting, a key or two and quitting. Test whole screens with a ui.Session.
 import exec
+import io
 import net
 import settings
 import tasks
@@ -15,7 +14,8 @@ fn wait_for(terminal: net.Conn, edit screen: tui.Pane, text: Str) {
   }
 }
 
-fn main() {
+// Runs the program on show.json. Each step is some keys, and what the screen should then show.
+fn session(steps: [(Str, Str)]) {
   program = settings.program("PROGRAM") else panic("PROGRAM isn't set")
   options = exec.Start {
     input: :terminal,
@@ -25,15 +25,46 @@ fn main() {
     input_permit: exec.any_input(),
   }
 
-  :started(child) = exec.start(program, options) else panic("it didn't start")
+  :started(child) = exec.start("{program} show.json", options) else panic("it didn't start")
   terminal = Exec.stream(child, :input) else panic("it has no terminal")
   var screen = tui.Pane.new(80, 24, 0)
-  wait_for(terminal, edit screen, "Channel 1 at 100")
-  terminal.add("j".bytes)
-  wait_for(terminal, edit screen, "Channel 1 at 50")
-  terminal.add("q".bytes)
+  wait_for(terminal, edit screen, "CARRY FORWARD")
+  for (keys, expected) in steps {
+    terminal.add(keys.bytes)
+    wait_for(terminal, edit screen, expected)
+  }
 
   // Read to the end, since it can't end while the terminal's buffer is full.
+  terminal.add("q".bytes)
   while tasks.limit_waits(10s, () => terminal.next()) is not none {}
   if not exec.wait_for_end(child) is :exited(0) { panic("it didn't end cleanly") }
+}
+
+// A thousand cues for 512 channels, whose levels all carry from the first cue.
+fn large_show() -> Text {
+  cues = List.filled_by(1000, row => {
+    level: Text = if row == 0 { "42" } else { "null" }
+    "\{\"number\":\"{row + 1}\",\"levels\":[{List.filled(512, level).join(",")}]}"
+  })
+
+  names = List.filled_by(512, channel => "\"D{channel + 1}\"")
+  "\{\"channels\":[{names.join(",")}],\"cues\":[{cues.join(",")}]}"
+}
+
+fn main() {
+  session([
+    ("ikc73\r", "Cue 2 now puts channel 1 back to 0."),
+    ("t0.5\rs", "Saved."),
+    ("p", "Top of the show"),
+    (" ", " 73 "),  // No more keys are pressed, so the bar has to get there by itself.
+  ])
+  session([("j", "Channel 1 at 0, set in this cue")])
+
+  io.save("show.json", large_show())
+  session([
+    ("G", "at 42, carried from cue 1"),
+    ("gcdG", "at 42, carried from cue 2"),
+    ("as", "Saved."),
+    ("p ", "End of the show"),
+  ])
 }

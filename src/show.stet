@@ -118,7 +118,7 @@ fn Show.write(edit self, row: Size, channel: Size, level: Level?) {
 pub fn Show.insert_cue(edit self, row: Size) {
   require row <= @cues.size
 
-  claim @cues.size == old @cues.size + 1
+  claim @channels == old @channels and @cues.size == old @cues.size + 1
   claim every c in 0..@channels.size { @entry(row, c) is none }
 
   // Every other cue is as it was, number included, and looks as it did.
@@ -135,7 +135,7 @@ pub fn Show.insert_cue(edit self, row: Size) {
 pub fn Show.delete_cue(edit self, row: Size, reach: Reach) {
   require row < @cues.size and @cues.size > 1
 
-  claim @cues.size == old @cues.size - 1
+  claim @channels == old @channels and @cues.size == old @cues.size - 1
 
   // After a cue-only deletion, every other cue looks as it did.
   claim if reach is :cue_only {

@@ -14,3 +14,15 @@
 5. A fade starts from wherever its channel is at that instant, and lands on its level on time.
 6. The preview ends up at the look that the sheet shows, however fast I fire the cues.
 7. The show that I save is the show that I get back, and my changes aren't dropped unless I say so.
+
+## Other rules
+- The stage is dark before the first cue.
+- Cue-only mode stays on until it's switched off. It gives the next cue a level only if that cue was
+  blank there and its look would have changed. That level then stays, like any other that's set.
+- A cue has one fade time, from 0 to 86,400 seconds in hundredths. A new cue's is 3 seconds.
+- A cue that sets a channel takes it over, even if the channel was already heading for that level.
+- A new cue takes the next whole number if that's free, and otherwise a point number, such as 2.5.
+- A new show has 12 channels and one cue. Its only cue can't be deleted, and nor can a channel.
+- The preview starts with the look of the cue above the cursor, and never changes the show.
+- A file that isn't a valid show is refused with exit code 1, and left alone.
+- If something else has changed the file since it was opened or saved, a save asks first.

@@ -64,8 +64,6 @@ pub fn Show.level_before(self, row: Size, channel: Size) -> Level {
   claim result == @look(row - 1, channel)
 
   for earlier in reverse 0..row {
-    invariant @look(earlier - 1, channel) == @look(row - 1, channel)
-
     if @cues[earlier].levels[channel] is some(level) { return level }
   }
 

@@ -267,7 +267,9 @@ test "any keys leave a show that reads back, and can be undone to the start" (ch
   }
 
   expect Show.from_json(editor.app.show.to_json()) == editor.app.show.value
-  _ = editor.press(escape + "u".repeat(choices.size))
+
+  // The keys may have quit the editor, and then it wouldn't read a u.
+  for _ in choices { editor.app.undo() }
   expect editor.app.show.value == templates.sample()
 }
 

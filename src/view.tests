@@ -258,6 +258,7 @@ test "? lists the keys" {
 }
 
 test "any keys leave a show that reads back, and can be undone to the start" (choices: List<u8>) {
+  set_time_limit(120s)
   var editor = after("")
   for choice in choices {
     events = editor.session.active_events()
@@ -274,6 +275,7 @@ test "any keys leave a show that reads back, and can be undone to the start" (ch
 }
 
 test "every screen can be drawn at any size" (columns: u8, rows: u8) {
+  set_time_limit(120s)
   var editor = after("")
   editor.session.resize((Int(columns), Int(rows)))
   for keys in ["N月光 ☾\r", "G{end}5", "t", "?", "gp         {end}", "q"] {

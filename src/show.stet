@@ -18,6 +18,11 @@ pub data Cue {
   levels: List<Level?>,
 }
 
+// Whether two cues have the same number, label and fade time.
+pub spec fn Cue.is_same_but_for_levels(self, other: Cue) -> Bool {
+  self == Cue { ..other, levels: @levels }
+}
+
 // The cues are Frozen so that a copy of the show shares them.
 pub type Show { pub readonly channels: List<Text>, pub readonly cues: List<Frozen<Cue>> }
   claim @channels.size > 0 and @cues.size > 0
@@ -27,6 +32,8 @@ pub type Show { pub readonly channels: List<Text>, pub readonly cues: List<Froze
 // Returns a show with channels of these names, and one blank cue.
 pub fn Show.new(take channels: List<Text>) -> Show {
   require channels.size > 0
+  claim result.channels == channels and result.cues.size == 1
+  claim every c in 0..channels.size { result.entry(0, c) is none }
 
   first = blank_cue("1", channels.size)
   Show { channels, cues: [first] }
@@ -48,6 +55,20 @@ pub spec fn Show.look(self, row: Int, channel: Int) -> Int {
 pub spec fn Show.entry(self, row: Int, channel: Int) -> Level? {
   cue = try @cues.get(row)
   try cue.levels.get(channel)
+}
+
+// Whether nothing differs from an earlier version of the show, unless it's the cue in this row.
+pub spec fn Show.differs_only_in(self, row: Int, earlier: Show) -> Bool {
+  @channels == earlier.channels
+    and @cues.size == earlier.cues.size
+    and every r in 0..@cues.size { r == row or @cues[r] == earlier.cues[r] }
+}
+
+// Whether each channel of an earlier version of the show has, in every cue, the level that it had.
+pub spec fn Show.looks_like(self, earlier: Show) -> Bool {
+  every r in 0..earlier.cues.size {
+    every c in 0..earlier.channels.size { @look(r, c) == earlier.look(r, c) }
+  }
 }
 
 // Returns the level that a channel has in this row's cue, whether it's set there or carried.
@@ -152,24 +173,41 @@ pub fn Show.delete_cue(edit self, row: Size, reach: Reach) {
 
 pub fn Show.set_fade(edit self, row: Size, fade: FadeTime) {
   require row < @cues.size
+  claim @differs_only_in(row, old self) and @looks_like(old self)
+  claim @cues[row].value == Cue { ..(old @cues)[row].value, fade }
 
   @cues[row].edit_value(cue => cue.fade = fade)
 }
 
 pub fn Show.set_label(edit self, row: Size, label: Str) {
   require row < @cues.size
+  claim @differs_only_in(row, old self) and @looks_like(old self)
+  claim @cues[row].value == Cue { ..(old @cues)[row].value, label }
 
   @cues[row].edit_value(cue => cue.label = label)
 }
 
 pub fn Show.rename_channel(edit self, channel: Size, name: Str) {
   require channel < @channels.size
+  claim @cues == old @cues and @channels.size == old @channels.size and @looks_like(old self)
+  claim @channels[channel] == name
+  claim every c in 0..@channels.size { c == channel or @channels[c] == (old @channels)[c] }
 
   @channels[channel] = name
 }
 
 // Adds a channel after the last one. It has no name, and is blank in every cue.
 pub fn Show.add_channel(edit self) {
+  claim @channels == old @channels + [""] and @cues.size == old @cues.size
+  claim every r, cue in @cues {
+    earlier = (old @cues)[r]
+    cue.is_same_but_for_levels(earlier.value) and cue.levels == earlier.levels + [none]
+  }
+
+  // The new channel is dark throughout, and the others look as they did.
+  claim @looks_like(old self)
+  claim every r in 0..@cues.size { @look(r, old @channels.size) == 0 }
+
   @channels.push("")
   for edit shared_cue in @cues { shared_cue.edit_value(cue => cue.levels.push(none)) }
 }

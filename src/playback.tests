@@ -47,6 +47,18 @@ test "a cue that repeats a level takes the channel over too" {
   expect playback.running_cues(2500).map(cue => cue.row) == [1]
 }
 
+test "a cue-only edit that needs no undoing doesn't have the next cue cut a fade short" {
+  var show = show_of([(10, 100, none), (1, none, 50), (1, none, none)])
+  if each(true, false) {
+    show.delete_cue(1, :cue_only)
+  } else {
+    show.set_level(1, 0, none, :cue_only)
+  }
+
+  playback = fired_at(show, List.filled_by(show.cues.size, row => Milliseconds(row * 1000)))
+  expect playback.stage(5000) == [5000, 5000]
+}
+
 test "a time of zero snaps, even if the next cue is fired at the same instant" {
   expect fired_at(show_of([(0, 100, none), (2, 0, none)]), [500, 500]).stage(1500) == [5000, 0]
 }

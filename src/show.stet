@@ -100,6 +100,7 @@ pub fn Show.set_level(edit self, row: Size, channel: Size, level: Level?, reach:
 
   claim @channels == old @channels and @cues.size == old @cues.size
   claim @entry(row, channel) == level
+  claim every r, cue in @cues { cue.is_same_but_for_levels((old @cues)[r].value) }
 
   // Nothing else is written, except that a cue-only change may fill a blank just below.
   claim every r in 0..@cues.size {
@@ -107,6 +108,19 @@ pub fn Show.set_level(edit self, row: Size, channel: Size, level: Level?, reach:
       @entry(r, c) == (old self).entry(r, c)
         or (c == channel and r == row)
         or (c == channel and r == row + 1 and reach is :cue_only and (old self).entry(r, c) is none)
+    }
+  }
+
+  // It fills that blank only if the wrong level would carry into it. A needless level would change
+  // no look, but the next cue would take the channel from a fade that's still running.
+  claim if @entry(row + 1, channel) != (old self).entry(row + 1, channel) {
+    @look(row, channel) != (old self).look(row + 1, channel)
+  }
+
+  // However far it reaches, it never changes the look of an earlier cue or of another channel.
+  claim every r in 0..@cues.size {
+    every c in 0..@channels.size {
+      (r >= row and c == channel) or @look(r, c) == (old self).look(r, c)
     }
   }
 
@@ -156,6 +170,24 @@ pub fn Show.delete_cue(edit self, row: Size, reach: Reach) {
 
   claim @channels == old @channels and @cues.size == old @cues.size - 1
 
+  // It's this row's cue that goes. The others keep their numbers, labels and times.
+  claim every r, cue in @cues {
+    cue.is_same_but_for_levels((old @cues)[if r < row { r } else { r + 1 }].value)
+  }
+
+  // They keep their levels too, except that a cue-only deletion fills those of the next cue's
+  // blanks that the wrong level would carry into.
+  claim every r in 0..@cues.size {
+    was_at = if r < row { r } else { r + 1 }
+    every c in 0..@channels.size {
+      @entry(r, c) == (old self).entry(was_at, c)
+        or (r == row
+          and reach is :cue_only
+          and (old self).entry(was_at, c) is none
+          and (old self).look(row - 1, c) != (old self).look(was_at, c))
+    }
+  }
+
   // After a cue-only deletion, every other cue looks as it did.
   claim if reach is :cue_only {
     every r in 0..@cues.size {
@@ -165,7 +197,25 @@ pub fn Show.delete_cue(edit self, row: Size, reach: Reach) {
   }
 
   if reach is :cue_only {
-    for channel in 0..@channels.size { @set_level(row, channel, none, :cue_only) }
+    for channel in 0..@channels.size {
+      invariant @channels == old @channels and @cues.size == old @cues.size
+      invariant every c in 0..channel { @entry(row, c) is none }
+      invariant every r in 0..@cues.size {
+        every c in 0..@channels.size { r == row or @look(r, c) == (old self).look(r, c) }
+      }
+
+      invariant every r in 0..@cues.size {
+        every c in 0..@channels.size {
+          r == row
+            or @entry(r, c) == (old self).entry(r, c)
+            or (r == row + 1
+              and (old self).entry(r, c) is none
+              and (old self).look(row - 1, c) != (old self).look(r, c))
+        }
+      }
+
+      @set_level(row, channel, none, :cue_only)
+    }
   }
 
   @cues.remove(row)

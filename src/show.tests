@@ -59,6 +59,12 @@ test "a deleted cue hands its levels on only in cue-only mode" {
   expect entries(show) == [50, if reach is :cue_only { 70 } else { none }]
 }
 
+test "a deleted cue doesn't hand on a level that's there without it" {
+  var show = show_of([50, 50, none])
+  show.delete_cue(1, :cue_only)
+  expect entries(show) == [50, none] and show.cues.map(cue => cue.number) == ["1", "3"]
+}
+
 type Channel = Int where 0 <= it <= 1
 type FewLevels = Int where 0 <= it <= 2
 type Step = set(Channel, FewLevels?, Reach) | insert | delete(Reach)

@@ -26,6 +26,11 @@ pub fn Fade.intensity(self, now: Milliseconds) -> Intensity {
   claim min(@from, goal) <= result <= max(@from, goal)
   claim if now >= @start + @length { result == goal }
 
+  // On the way, it's less than one step from the straight line between its two ends.
+  claim if @start <= now < @start + @length {
+    -@length < (result - @from) * @length - (goal - @from) * (now - @start) < @length
+  }
+
   target = @to * steps_per_percent
   if not @is_running(now) { return target }
   if now <= @start { return @from }
@@ -45,10 +50,21 @@ pub spec fn Playback.follows(self, show: Show) -> Bool {
     and every channel, fade in @fades { fade.to == show.look(@next - 1, channel) }
 }
 
+// Whether nothing is moving, and the stage has the sheet's look for the last cue that was fired.
+pub spec fn Playback.rests_at(self, show: Show, now: Milliseconds) -> Bool {
+  every channel, fade in @fades {
+    not fade.is_running(now)
+      and fade.intensity(now) == show.look(@next - 1, channel) * steps_per_percent
+  }
+}
+
 // Stands by for the cue in this row, with the stage as the cues above it leave it.
 pub fn Playback.new(show: Show, row: Size) -> Playback {
   require row <= show.cues.size
   claim result.next == row and result.follows(show)
+
+  // Each channel is already there, and stays at rest until a cue is fired.
+  claim every now: Milliseconds { result.rests_at(show, now) }
 
   fades = List.filled_by(show.channels.size, channel => {
     level = show.level_before(row, channel)
@@ -72,6 +88,7 @@ pub fn Playback.fire(edit self, show: Show, now: Milliseconds) {
         and fade.to == level
         and fade.start == now
         and fade.length == show.cues[old @next].fade.units * 10
+        and fade.row == old @next
     } else {
       fade == earlier
     }
@@ -98,6 +115,15 @@ pub fn Playback.fire(edit self, show: Show, now: Milliseconds) {
   }
 
   @next += 1
+}
+
+// A new playback follows the show, and firing a cue keeps that so. So however the cues were timed,
+// the stage has the sheet's look once their fades have had their time.
+pub proof fn the_stage_ends_at_the_sheets_look(playback: Playback, show: Show, now: Milliseconds) {
+  require playback.follows(show)
+  require every fade in playback.fades { now >= fade.start + fade.length }
+
+  claim playback.rests_at(show, now)
 }
 
 pub data RunningCue { row: Size, elapsed: Milliseconds, length: Milliseconds, channels: Size }

@@ -26,7 +26,20 @@ pub type Mode =
   | confirming_quit
   | confirming_overwrite
 
-data Version { show: Frozen<Show>, cursor: Cursor }
+spec fn Cursor.is_in(self, show: Show) -> Bool {
+  @row < show.cues.size and @channel < show.channels.size
+}
+
+// Returns the cell of the sheet that's nearest to this row and channel.
+fn nearest_cell(show: Show, row: Int, channel: Int) -> Cursor {
+  Cursor {
+    row: row.clamp(0, show.cues.size - 1),
+    channel: channel.clamp(0, show.channels.size - 1),
+  }
+}
+
+type Version { show: Frozen<Show>, cursor: Cursor }
+  claim @cursor.is_in(@show.value)
 
 pub type App {
   pub readonly show: Frozen<Show>,
@@ -43,6 +56,18 @@ pub type App {
   pub readonly baseline: Frozen<Show>,
   history: History<Version> = History.new(),
 }
+  claim @cursor.is_in(@show.value)
+
+  // Whatever changes the show is one step for undo, and nothing else is.
+  claim every method except [undo, redo, restore] {
+    if @show == old @show {
+      @history == old @history
+    } else {
+      @history.earlier.value
+          == (old @history).earlier.value + [Version { show: old @show, cursor: old @cursor }]
+        and @history.undone.is_empty()
+    }
+  }
 
 pub fn App.new(take show: Show) -> App {
   opened = Frozen.of(show)
@@ -58,10 +83,7 @@ pub fn App.mark_saved(edit self) {
 
 // The cursor stops at the edges of the sheet.
 pub fn App.move_by(edit self, rows: Int, channels: Int) {
-  @cursor = Cursor {
-    row: (@cursor.row + rows).clamp(0, @show.cues.size - 1),
-    channel: (@cursor.channel + channels).clamp(0, @show.channels.size - 1),
-  }
+  @cursor = nearest_cell(@show.value, @cursor.row + rows, @cursor.channel + channels)
 }
 
 fn App.version(self) -> Version { Version { show: @show, cursor: @cursor } }
@@ -70,14 +92,21 @@ fn App.version(self) -> Version { Version { show: @show, cursor: @cursor } }
 fn App.change(edit self, apply: nonblocking fn(edit Show)) {
   before = @version()
   @show.edit_value(apply)
+  @cursor = nearest_cell(@show.value, @cursor.row, @cursor.channel)
   if @show != before.show { @history.record(before) }
 }
 
 pub fn App.undo(edit self) {
+  claim @version() == ((old @history).earlier.last() else (old self).version())
+  claim if not (old @history).earlier.is_empty() { @history.undone.last() == (old self).version() }
+
   @restore(@history.undo(@version()), "There's nothing to undo.")
 }
 
 pub fn App.redo(edit self) {
+  claim @version() == ((old @history).undone.last() else (old self).version())
+  claim if not (old @history).undone.is_empty() { @history.earlier.last() == (old self).version() }
+
   @restore(@history.redo(@version()), "There's nothing to redo.")
 }
 
@@ -172,7 +201,6 @@ pub fn App.delete_cue(edit self) {
   (row, reach) = (@cursor.row, @reach)
   @notice = :info("Deleted cue {@show.cues[row].number}. Press u to undo.")
   @change(show => show.delete_cue(row, reach))
-  @cursor.row = min(row, @show.cues.size - 1)
 }
 
 pub fn App.add_channel(edit self) {

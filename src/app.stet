@@ -123,6 +123,18 @@ pub fn App.toggle_reach(edit self) {
 
 // Sets the level under the cursor, or makes it blank.
 pub fn App.set_level(edit self, level: Level?) {
+  claim @cursor == old @cursor and @show.entry(@cursor.row, @cursor.channel) == level
+
+  // The change reaches as far as the switch says.
+  claim match old @reach {
+    :carry_forward => @show.differs_only_in(@cursor.row, old @show.value)
+    :cue_only => every r in 0..(old @show).cues.size {
+      every c in 0..(old @show).channels.size {
+        r == @cursor.row or @show.look(r, c) == (old @show).look(r, c)
+      }
+    }
+  }
+
   (row, channel, reach) = (@cursor.row, @cursor.channel, @reach)
   was_blank_below = @show.cues.get(row + 1) is some(next) and next.levels[channel] is none
   @change(show => show.set_level(row, channel, level, reach))
@@ -166,6 +178,8 @@ pub fn App.begin_entry(edit self, field: Field) {
 }
 
 pub fn App.finish_entry(edit self, field: Field) {
+  claim @show.looks_like(old @show.value)
+
   cursor = @cursor
   typed: Text = @draft.trim()
   match field {
@@ -193,6 +207,22 @@ pub fn App.insert_cue(edit self, row: Size) {
 }
 
 pub fn App.delete_cue(edit self) {
+  claim @show.cues.size == max(old @show.cues.size - 1, 1)
+
+  // The cue under the cursor goes, and the deletion reaches as far as the switch says.
+  claim if old @show.cues.size > 1 {
+    every r, cue in @show.cues {
+      was_at = if r < old @cursor.row { r } else { r + 1 }
+      earlier = (old @show).cues[was_at]
+      cue.is_same_but_for_levels(earlier.value) and every c in 0..@show.channels.size {
+        match old @reach {
+          :carry_forward => @show.entry(r, c) == (old @show).entry(was_at, c)
+          :cue_only => @show.look(r, c) == (old @show).look(was_at, c)
+        }
+      }
+    }
+  }
+
   if @show.cues.size == 1 {
     @notice = :problem("A show needs at least one cue.")
     return
@@ -208,12 +238,27 @@ pub fn App.add_channel(edit self) {
   @cursor.channel = @show.channels.size - 1
 }
 
+spec fn App.is_previewing_the_show(self) -> Bool {
+  @mode is :previewing(playback) and playback.follows(@show.value)
+}
+
 // Shows the preview, standing by for the cue in this row.
 pub fn App.preview_from(edit self, row: Size) {
+  claim @show == old @show and @is_previewing_the_show()
+  claim @mode is :previewing(playback) and playback.next == row
+
   @mode = :previewing(Playback.new(@show.value, row))
 }
 
 pub fn App.fire_next_cue(edit self, now: Milliseconds) {
+  claim @show == old @show
+  claim if (old self).is_previewing_the_show() { @is_previewing_the_show() }
+
+  // The next cue is always fired, whatever is still fading.
+  claim if old @mode is :previewing(earlier) and earlier.next < @show.cues.size {
+    @mode is :previewing(playback) and playback.next == earlier.next + 1
+  }
+
   if edit @mode is :previewing(playback) {
     if playback.next < @show.cues.size {
       playback.fire(@show.value, now)

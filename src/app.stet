@@ -58,6 +58,8 @@ pub type App {
 }
   claim @cursor.is_in(@show.value)
 
+  claim every method except [mark_saved] { @baseline == old @baseline }
+
   // Whatever changes the show is one step for undo, and nothing else is.
   claim every method except [undo, redo, restore] {
     if @show == old @show {

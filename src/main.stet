@@ -11,6 +11,11 @@ import ./show_file
 import ./templates
 import ./view
 
+// The claims on these functions keep changes from being lost, so no other code may do their jobs.
+claim never uses ui.quit except [view.quit, view.quit_dialog]
+claim never uses App.mark_saved except [view.save]
+claim never uses files except [files.read, view.save, show_file.save_rescue_copy]
+
 // Edits the lighting cues in FILE, which starts as a blank show if it doesn't exist. With no FILE,
 // it opens a sample show, which is saved as sample-show.json.
 data Options { file: cli.File? }

@@ -31,6 +31,11 @@ const help = """
 // This runs again after every key or timer, so change the state only inside a handler, such as
 // `if ui.is_pressed(…)`.
 pub fn screen(edit app: App, path: Path) {
+  // A save that doesn't check the file first needs the answer o.
+  claim before show_file.overwrite(_, _) {
+    old app.mode is :confirming_overwrite and is_typed('o') returned true
+  }
+
   // Any key dismisses a notice, and then goes on to its own handler.
   ui.intercept_keys(_ => {
     app.notice = none
@@ -148,10 +153,24 @@ fn preview_keys(edit app: App, next: Size) {
 }
 
 fn quit(edit app: App) {
+  claim (ui.quit called) == (app.show == app.baseline)
+
   if app.has_unsaved_changes() { app.mode = :confirming_quit } else { ui.quit() }
 }
 
 fn save(edit app: App, path: Path, overwrites: Bool = false) {
+  claim app.show == old app.show
+  claim if not overwrites { show_file.overwrite never called }
+
+  // The show counts as saved only once it has been written to its own file.
+  claim app.baseline == old app.baseline
+    or any show_file.save(to, show, _) returned _ {
+      identical(to, path) and show == app.baseline.value
+    }
+    or any show_file.overwrite(to, show) returned _ {
+      identical(to, path) and show == app.baseline.value
+    }
+
   app.mode = :browsing
   {
     if overwrites {
@@ -181,6 +200,9 @@ fn help_dialog(edit app: App) {
 }
 
 fn quit_dialog(edit app: App, path: Path) {
+  // Unsaved changes are dropped only if the answer is n.
+  claim not ui.quit called or app.show == app.baseline or is_typed('n') returned true
+
   ui.dialog("quit", "Save your changes?", () => {
     hints([("y", "save and quit"), ("n", "discard them"), ("Esc", "go back")])
     if is_typed('y') {

@@ -25,4 +25,5 @@
 - A new show has 12 channels and one cue. Its only cue can't be deleted, and nor can a channel.
 - The preview starts with the look of the cue above the cursor, and never changes the show.
 - A file that isn't a valid show is refused with exit code 1, and left alone.
-- If something else has changed the file since it was opened or saved, a save asks first.
+- If something else has changed the file since it was opened or saved, a save asks first. If the
+  file is gone, or already holds the same show, it doesn't ask.

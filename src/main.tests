@@ -1,12 +1,13 @@
 // These tests run the real main on a fake terminal. Time is simulated, so waiting takes no time.
 import sockets { FakeSignals }
 import system { FakeDisk, FakeEnv, FakeLog, FakeStdin, FakeStdout }
-import unix { FakeTerminal }
+import unix { FakeStderr, FakeTerminal }
 
 with Env = FakeEnv.new(),
   Fs, Disk, FileInfo, FileControl = FakeDisk.new(),
   Log = FakeLog.new(),
   Signals = FakeSignals.new(),
+  Stderr = FakeStderr {},
   Stdin = FakeStdin { input: [], stays_open: true },
   Stdout, Console = FakeStdout.new(),
   Terminal = FakeTerminal.new()
@@ -52,6 +53,42 @@ test "a saved show is there the next time" {
   expect main() == 0
   expect show_file.load("sample-show.json").map(show => copy show.cues[0].label)
     == "Preset for act one!"
+}
+
+test "a file that doesn't exist starts as a blank show, which is saved under that name" {
+  run_as_written()
+  Env.arguments = ["hamlet.json"]
+  Stdin.after(1s, "fsq")
+  expect main() == 0 and Fs.files.keys() == ["hamlet.json"]
+  show = show_file.load("hamlet.json") else panic("it wasn't saved")
+  expect show.cues.size == 1 and show.channels.size == 12 and show.level(0, 0) == 100
+}
+
+test "two files are refused" {
+  Env.arguments = ["hamlet.json", "macbeth.json"]
+  expect main() == 2
+}
+
+test "nothing is written if there are no changes, or the user discards them" {
+  run_as_written()
+  (keys, code) = each(("\x03", 130), ("zu\x03", 130), ("zqn", 0))
+  Stdin.after(1s, keys)
+  expect main() == code and Fs.files.is_empty()
+}
+
+test "Ctrl-C keeps the changes from every screen" {
+  run_as_written()
+  Stdin.after(1s, "z" + each("", "5", "t", "p ", "?", "q") + "\x03")
+  var edited = templates.sample()
+  edited.set_level(0, 0, 0, :carry_forward)
+  expect main() == 130 and show_file.load("unsaved-show-1.json") == edited
+}
+
+test "it says so if the changes can't be kept" {
+  run_as_written()
+  Fs.free_bytes = 0
+  Stdin.after(1s, "z\x03")
+  expect main() == 130 and Stderr.bytes.contains("couldn't keep your unsaved changes")
 }
 
 test "unsaved changes are kept in a new file after Ctrl-C or a hangup" {

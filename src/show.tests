@@ -132,6 +132,8 @@ test "a damaged file is refused, with the reason" {
     ("[0]", "[0,0]", "needs one level or null for each channel"),
     ("[0]", "[]", "needs one level or null for each channel"),
     ("3.00", "-1", "cues[0].fade"),
+    ("3.00", "0.125", "at most 2 digits"),
+    ("[0]", `[0],"levels":[1]`, "appears twice"),
     (`"2"`, `"1"`, "is out of order"),
     (`"2"`, `"two"`, "must be a cue number"),
     ("label", "lable", "isn't known"),

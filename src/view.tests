@@ -201,6 +201,26 @@ test "one editor doesn't save over another's work without asking" {
   expect show_file.load("show.json") == second.app.show.value
 }
 
+test "a file that's no longer a show isn't saved over either, even on the way out" {
+  var editor = after("sz")
+  Fs.files["show.json"] = copy "shopping list".bytes
+  expect editor.press(each("s", "qy")).contains("Something else has changed the file")
+  expect editor.press(escape).contains("unsaved") and editor.app.mode is :browsing
+  expect Fs.files["show.json"] == "shopping list" and not editor.session.has_quit()
+}
+
+test "a save doesn't ask if the file is gone, or already holds this show" {
+  var editor = after("sz")
+  if each(true, false) {
+    io.remove("show.json")
+  } else {
+    show_file.overwrite("show.json", editor.app.show.value)
+  }
+
+  expect editor.press("s").contains("Saved.")
+  expect show_file.load("show.json") == editor.app.show.value
+}
+
 // Lets time pass, and returns the levels that are printed under the preview's bars.
 fn Editor.levels_after(edit self, time: Duration) -> Text {
   @session.advance(time)

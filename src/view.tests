@@ -2,6 +2,7 @@
 import system { FakeDisk }
 import extra/tui { Frame, Style }
 import ./app { Cursor }
+import ./model { Model, Sheet, Version }
 import ./show { Level, Show }
 import ./templates
 
@@ -9,6 +10,7 @@ with Fs, Disk, FileInfo, FileControl = FakeDisk.new()
 
 const escape = "\x1b"
 const backspace = "\x7f"
+const clear_line = "\x15"
 const down = "\x1b[B"
 const right = "\x1b[C"
 const end = "\x1b[F"
@@ -275,6 +277,145 @@ test "the preview scrolls to channels that don't fit" {
 
 test "? lists the keys" {
   expect screen_after("?").contains("Leave it blank") and after("?{escape}").app.mode is :browsing
+}
+
+// This show is small, and its levels few, so that random steps often meet the same ones.
+const small_show = `{"channels":["Sun","Lamp","Fire"],"cues":[`
+  + `{"number":"1","fade":10,"levels":[50,100,null]},`
+  + `{"number":"2","fade":2,"levels":[null,0,50]},`
+  + `{"number":"3","fade":0,"levels":[50,null,null]},`
+  + `{"number":"4","fade":4,"levels":[null,null,null]},`
+  + `{"number":"5","fade":1,"levels":[100,null,0]}]}`
+
+table Direction | key: Str | rows: Int | channels: Int {
+  up            | "k"      | -1        | 0
+  down          | "j"      | 1         | 0
+  left          | "h"      | 0         | -1
+  right         | "l"      | 0         | 1
+}
+
+table LevelKeys | keys: Str | level: Int? {
+  full          | "f"       | 100
+  half          | "50\r"    | 50
+  zero          | "z"       | 0
+  blank         | "x"       | none
+}
+
+table Time | typed: Str | ms: Int {
+  snap     | "0"        | 0
+  quick    | "0.25"     | 250
+  slow     | "20"       | 20_000
+}
+
+type Name = dawn | dusk
+
+type Step =
+  | move(Direction)
+  | set(LevelKeys)
+  | type_and_move(Level, Direction)
+  | nudge(is_up: Bool)
+  | toggle_reach
+  | time(Time)
+  | label(Name)
+  | name_channel(Name)
+  | insert(is_below: Bool)
+  | delete
+  | add_channel
+  | undo
+  | redo
+
+type Steps = List<Step> where it.size <= 40
+
+// Types a step's keys into the editor, and takes the same step in the model.
+fn Editor.take_step(edit self, edit model: Model, step: Step) {
+  match step {
+    :move(direction) => {
+      _ = @press(direction.key)
+      model.move_by(direction.rows, direction.channels)
+    }
+    :set(choice) => {
+      _ = @press(choice.keys)
+      model.set_level(choice.level)
+    }
+    :type_and_move(level, direction) => {
+      _ = @press("{level}{direction.key}")
+      model.set_level(level)
+      model.move_by(direction.rows, direction.channels)
+    }
+    :nudge(is_up) => {
+      _ = @press(if is_up { "+" } else { "-" })
+      model.set_level(if is_up { min(model.level() + 5, 100) } else { max(model.level() - 5, 0) })
+    }
+    :toggle_reach => {
+      _ = @press("c")
+      model.is_cue_only = not model.is_cue_only
+    }
+    :time(time) => {
+      _ = @press("t{time.typed}\r")
+      model.change((edit sheet, row, _) => sheet.cues[row].fade_ms = time.ms)
+    }
+    :label(name) => {
+      _ = @press("n{clear_line}{name.name}\r")
+      model.change((edit sheet, row, _) => sheet.cues[row].label = name.name)
+    }
+    :name_channel(name) => {
+      _ = @press("N{clear_line}{name.name}\r")
+      model.change((edit sheet, _, channel) => sheet.channels[channel] = name.name)
+    }
+    :insert(is_below) => {
+      _ = @press(if is_below { "i" } else { "I" })
+      row = if is_below { model.now.row + 1 } else { model.now.row }
+      model.insert_cue(row, @app.show.cues[row].number)  // The editor chooses the number.
+    }
+    :delete => {
+      _ = @press("d")
+      model.delete_cue()
+    }
+    :add_channel => {
+      _ = @press("a")
+      model.add_channel()
+    }
+    :undo => {
+      _ = @press("u")
+      model.undo()
+    }
+    :redo => {
+      _ = @press("U")
+      model.redo()
+    }
+  }
+}
+
+fn Editor.version(self) -> Version {
+  Version { sheet: Sheet.of(@app.show.value), row: @app.cursor.row, channel: @app.cursor.channel }
+}
+
+// Opens the small show with the cursor in this row, and returns a model of that too.
+fn small_editor(row: Size, is_cue_only: Bool, size: (Int, Int)) -> (Editor, Model) {
+  show = Show.from_json(small_show)
+  model = Model { now: Version { sheet: Sheet.of(show), row }, is_cue_only }
+  var editor = Editor { app: App.new(show), session: ui.Session.new(size) }
+  _ = editor.press("j".repeat(row) + if is_cue_only { "c" } else { "" })
+  (editor, model)
+}
+
+type SmallRow = Size where it < 5
+
+test "keys do to the show what they do to a model" (row: SmallRow, steps: Steps) {
+  set_time_limit(120s)
+  var (editor, model) = small_editor(row, each(true, false), (60, 10))
+  opened = copy model.now.sheet
+  for step in steps {
+    editor.take_step(edit model, step)
+    expect editor.version() == model.now
+    expect model.now.sheet.cues
+      .map(cue => cue.number.to_float() else panic("it's a number"))
+      .is_sorted()
+    expect editor.press("").contains("unsaved") == (model.now.sheet != opened)
+  }
+
+  _ = editor.press("s")
+  expect show_file.load("show.json").map(show => Sheet.of(show)) == model.now.sheet
 }
 
 test "any keys leave a show that reads back, and can be undone to the start" (choices: List<u8>) {

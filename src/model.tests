@@ -1,0 +1,115 @@
+// A plain model of the editor, written from SPEC.md and NOTES.md, for view.tests to compare it
+// with. It calls none of the editor's rules, so that one slip can't change both.
+import ./show { Show }
+
+pub data Cue { number: Text, label: Text, fade_ms: Int, levels: List<Int?> }
+pub data Sheet { channels: List<Text>, cues: List<Cue> }
+
+pub fn Sheet.of(show: Show) -> Sheet {
+  cues = show.cues.map(cue => Cue {
+    number: cue.number,
+    label: cue.label,
+    fade_ms: (cue.fade * 1000).text().without_trailing_zeros().to_int() else panic("it's whole"),
+    levels: cue.levels.map(entry => entry.map(level => Int(level))),
+  })
+
+  Sheet { channels: show.channels, cues }
+}
+
+// Plays this many cues from a dark stage, as a lighting board would.
+pub fn Sheet.stage_after(self, count: Int) -> List<Int> {
+  var stage = List.filled(@channels.size, 0)
+  for cue in @cues[..count] {
+    for channel, entry in cue.levels {
+      if entry is some(level) { stage[channel] = level }
+    }
+  }
+
+  stage
+}
+
+// Has the cue in this row, if there is one, set each channel that differs from the look it should
+// have.
+fn Sheet.restore_look(edit self, row: Int, look: [Int]) {
+  if row >= @cues.size { return }
+  for channel, level in @stage_after(row + 1) {
+    if level != look[channel] { @cues[row].levels[channel] = look[channel] }
+  }
+}
+
+// What undo and redo bring back.
+pub data Version { sheet: Sheet, row: Int = 0, channel: Int = 0 }
+
+pub data Model {
+  now: Version,
+  is_cue_only: Bool = false,
+  earlier: List<Version> = [],
+  undone: List<Version> = [],
+}
+
+pub fn Model.move_by(edit self, rows: Int, channels: Int) {
+  if 0 <= @now.row + rows < @now.sheet.cues.size { @now.row += rows }
+  if 0 <= @now.channel + channels < @now.sheet.channels.size { @now.channel += channels }
+}
+
+pub fn Model.change(edit self, apply: fn(edit Sheet, Int, Int)) {
+  before = copy @now
+  apply(edit @now.sheet, before.row, before.channel)
+  if @now.sheet != before.sheet {
+    @earlier.push(before)
+    @undone.clear()
+  }
+}
+
+pub fn Model.undo(edit self) {
+  if @earlier.pop() is some(version) { @undone.push(replace(edit @now, version)) }
+}
+
+pub fn Model.redo(edit self) {
+  if @undone.pop() is some(version) { @earlier.push(replace(edit @now, version)) }
+}
+
+// The level under the cursor.
+pub fn Model.level(self) -> Int { @now.sheet.stage_after(@now.row + 1)[@now.channel] }
+
+fn Model.next_look(self) -> List<Int> {
+  @now.sheet.stage_after(min(@now.row + 2, @now.sheet.cues.size))
+}
+
+pub fn Model.set_level(edit self, level: Int?) {
+  (next_look, is_cue_only) = (@next_look(), @is_cue_only)
+  @change((edit sheet, row, channel) => {
+    sheet.cues[row].levels[channel] = level
+    if is_cue_only { sheet.restore_look(row + 1, next_look) }
+  })
+}
+
+pub fn Model.insert_cue(edit self, row: Int, number: Str) {
+  blank: Int? = none
+  @change((edit sheet, _, _) => {
+    levels = List.filled(sheet.channels.size, blank)
+    sheet.cues.insert(row, Cue { number, label: "", fade_ms: 3000, levels })
+  })
+
+  @now.row = row
+}
+
+pub fn Model.delete_cue(edit self) {
+  if @now.sheet.cues.size == 1 { return }
+  (next_look, is_cue_only) = (@next_look(), @is_cue_only)
+  @change((edit sheet, row, _) => {
+    sheet.cues.remove(row)
+    if is_cue_only { sheet.restore_look(row, next_look) }
+  })
+
+  if @now.row == @now.sheet.cues.size { @now.row -= 1 }
+}
+
+pub fn Model.add_channel(edit self) {
+  @change((edit sheet, _, _) => {
+    sheet.channels.push("")
+    for edit cue in sheet.cues { cue.levels.push(none) }
+  })
+
+  @now.channel = @now.sheet.channels.size - 1
+}

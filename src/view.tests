@@ -3,6 +3,7 @@ import system { FakeDisk }
 import extra/tui { Frame, Style }
 import ./app { Cursor }
 import ./model { Model, Sheet, Version }
+import ./screens
 import ./show { Level, Show }
 import ./templates
 
@@ -401,13 +402,16 @@ fn small_editor(row: Size, is_cue_only: Bool, size: (Int, Int)) -> (Editor, Mode
 
 type SmallRow = Size where it < 5
 
-test "keys do to the show what they do to a model" (row: SmallRow, steps: Steps) {
+test "keys do to the show and its sheet what they do to a model" (row: SmallRow, steps: Steps) {
   set_time_limit(120s)
-  var (editor, model) = small_editor(row, each(true, false), (60, 10))
+
+  // There's room for four cues and four channels, so the sheet has to scroll.
+  var (editor, model) = small_editor(row, each(true, false), (50, 10))
   opened = copy model.now.sheet
   for step in steps {
     editor.take_step(edit model, step)
     expect editor.version() == model.now
+    screens.expect_sheet(editor.frame(), model.now)
     expect model.now.sheet.cues
       .map(cue => cue.number.to_float() else panic("it's a number"))
       .is_sorted()
@@ -418,14 +422,34 @@ test "keys do to the show what they do to a model" (row: SmallRow, steps: Steps)
   expect show_file.load("show.json").map(show => Sheet.of(show)) == model.now.sheet
 }
 
-test "any keys leave a show that reads back, and can be undone to the start" (choices: List<u8>) {
+// Whatever a key did, the cues above the cursor look as they did, and in cue-only mode so do those
+// below it.
+fn expect_other_looks_kept(before: App, now: App) {
+  (earlier, sheet) = (Sheet.of(before.show.value), Sheet.of(now.show.value))
+  for was_at, cue in earlier.cues {
+    if was_at < before.cursor.row or (was_at > before.cursor.row and before.reach is :cue_only) {
+      row = sheet.cues.find_where(other => other.number == cue.number) else panic("a cue is lost")
+      expect sheet.stage_after(row + 1)[..earlier.channels.size] == earlier.stage_after(was_at + 1)
+    }
+  }
+}
+
+test "any keys keep the other looks, draw the show, and can be undone" (choices: List<u8>) {
   set_time_limit(120s)
-  var editor = after("")
+  var editor = after(each("", "cjjj"))
   for choice in choices {
     events = editor.session.active_events()
-    editor.session.send_event(events[choice % events.size])
+    event = events[choice % events.size]
+    before = copy editor.app
+    editor.session.send_event(event)
     editor.session.advance(300ms)
-    _ = editor.frame()
+    frame = editor.frame()
+    if editor.app.mode is :browsing and not editor.session.has_quit() {
+      screens.expect_sheet(frame, editor.version())
+    }
+
+    if before.mode is :previewing(_) { expect editor.app.show == before.show }
+    if event is not :key(:char('u' | 'U'), _) { expect_other_looks_kept(before, editor.app) }
   }
 
   expect Show.from_json(editor.app.show.to_json()) == editor.app.show.value

@@ -113,3 +113,20 @@ pub fn Model.add_channel(edit self) {
 
   @now.channel = @now.sheet.channels.size - 1
 }
+
+// A preview that began at the row `first`, and has fired a cue at each of these times, in ms.
+pub data Preview { first: Int, fired: List<Int> = [] }
+
+pub fn Preview.next(self) -> Int { @first + @fired.size }
+
+// Returns a channel's level, and the row of the cue that's moving it, if one is. It looks back for
+// the last cue that set the channel, and works out where the channel was then.
+pub fn Preview.channel_at(self, sheet: Sheet, channel: Int, now: Int) -> (F64, Int?) {
+  start = @fired.last() else return (F64(sheet.stage_after(@first)[channel]), none)
+  earlier = Preview { first: @first, fired: @fired[..@fired.size - 1] }
+  cue = sheet.cues[earlier.next()]
+  level = cue.levels[channel] else return earlier.channel_at(sheet, channel, now)
+  if now >= start + cue.fade_ms { return (F64(level), none) }
+  (from, _) = earlier.channel_at(sheet, channel, start)
+  (from + (F64(level) - from) * F64(now - start) / F64(cue.fade_ms), earlier.next())
+}

@@ -1,6 +1,6 @@
 // Reads a drawn screen as a user would, and compares it with the model.
-import extra/tui { Color, Frame, Run }
-import ./model { Version }
+import extra/tui { Color, Frame, Run, Style }
+import ./model { Preview, Sheet, Version }
 
 data Cell { text: Text, color: Color?, is_selected: Bool }
 
@@ -41,4 +41,75 @@ pub fn expect_sheet(frame: Frame, expected: Version) {
   expect selected == [(expected.row, expected.channel)]
   expect rows.size == min(sheet.cues.size, frame.rows - 6)
   expect rows == List.filled_by(rows.size, offset => rows[0] + offset)
+}
+
+// A bar's height is a percentage, which is drawn in steps of `height_step`.
+data Bar { height: F64, height_step: F64, level: F64, cue: Text }
+
+// A line's runs leave out the blanks at its end, so this puts them back.
+fn glyphs_of(line: [Run], columns: Size) -> List<(Char, Style)> {
+  var glyphs = line.flat_map(run => run.text.char_list().map(glyph => (glyph, run.style)))
+  glyphs.grow_to(columns, (' ', Style {}))
+  glyphs
+}
+
+fn eighths_filled(glyph: Char, style: Style) -> Int {
+  if glyph == '╌' {
+    return if style.reverse { 8 } else { 0 }
+  }
+
+  " ▁▂▃▄▅▆▇█".char_list().find(glyph) else panic("{glyph} isn't part of a bar")
+}
+
+// Each bar stands on a piece of floor, and has its captions below that.
+fn bars_of(frame: Frame) -> List<Bar> {
+  (grid, text) = (frame.runs().map(line => glyphs_of(line, frame.columns)), frame.text())
+  lines = text.lines()
+  top = lines.find_where(line => line.starts_with(" 100")) else panic("the preview isn't showing")
+  floor = lines.find_where(line => line.contains("▔")) else panic("there are no bars")
+  height_step = 100.0 / F64((floor - top) * 8)
+  var bars = List<Bar>(), x = 0
+  for piece in lines[floor].split(' ') {
+    width = piece.char_count()
+    if piece.starts_with("▔") {
+      eighths = grid[top..floor].sum(line => eighths_filled(line[x].0, line[x].1))
+      captions = grid[floor + 1..floor + 5].map(
+        line => line[x..x + width].map(((glyph, _)) => "{glyph}").join("")
+      )
+      bars.push(Bar {
+        height: F64(eighths) * height_step,
+        height_step,
+        level: number_in(captions[0].trim()),
+        cue: captions[3].trim(),
+      })
+    }
+
+    x += width + 1
+  }
+
+  bars
+}
+
+// Expects each channel's bar, level and cue to be the model's, on a screen with room for them all.
+pub fn expect_preview(frame: Frame, sheet: Sheet, preview: Preview, now: Int) {
+  standing_by: Text = if sheet.cues.get(preview.next()) is some(cue) {
+    "Next: Cue {cue.number} "
+  } else {
+    "End of the show"
+  }
+
+  expect frame.text().contains(standing_by)
+
+  bars = bars_of(frame)
+  expect bars.size == sheet.channels.size
+  for channel, bar in bars {
+    (level, mover) = preview.channel_at(sheet, channel, now)
+    expect bar.cue == if mover is some(row) { "Q{sheet.cues[row].number}" } else { "" }
+
+    // Each fade rounds by less than a hundredth. Then the number is rounded to the nearest whole
+    // one, and the height is rounded up.
+    slack = 0.01 * F64(preview.fired.size) + 1e-9
+    expect (bar.level - level).abs() <= 0.5 + slack
+    expect -slack <= bar.height - level < bar.height_step + slack
+  }
 }

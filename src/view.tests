@@ -2,7 +2,7 @@
 import system { FakeDisk }
 import extra/tui { Frame, Style }
 import ./app { Cursor }
-import ./model { Model, Sheet, Version }
+import ./model { Model, Preview, Sheet, Version }
 import ./screens
 import ./show { Level, Show }
 import ./templates
@@ -420,6 +420,54 @@ test "keys do to the show and its sheet what they do to a model" (row: SmallRow,
 
   _ = editor.press("s")
   expect show_file.load("show.json").map(show => Sheet.of(show)) == model.now.sheet
+}
+
+type Pause = Int where 0 <= it <= 12
+type PreviewStep = go(Pause) | back | top | try_to_edit
+type FewSteps = List<Step> where it.size <= 10
+type PreviewSteps = List<PreviewStep> where it.size <= 12
+
+test "the preview plays an edited show as a model does, and ends at its last look" (
+  row: SmallRow,
+  edits: FewSteps,
+  steps: PreviewSteps,
+) {
+  set_time_limit(120s)
+  var (editor, model) = small_editor(row, each(true, false), (120, 24))
+  for step in edits { editor.take_step(edit model, step) }
+  sheet = model.now.sheet
+  var played = Preview { first: model.now.row }, now = 0
+  _ = editor.press("p")
+  screens.expect_preview(editor.frame(), sheet, played, now)
+
+  // The steps are followed by enough GOs to reach the end of the show.
+  for step in steps + List.filled(sheet.cues.size, PreviewStep.go(1)) {
+    match step {
+      :go(pause) => {
+        _ = editor.press(" ")
+        if played.next() < sheet.cues.size { played.fired.push(now) }
+        screens.expect_preview(editor.frame(), sheet, played, now)
+        editor.session.advance(Duration.from_ms(pause * 230))
+        now += pause * 230
+      }
+      :back => {
+        _ = editor.press("b")
+        if played.next() > 0 { played = Preview { first: played.next() - 1 } }
+      }
+      :top => {
+        _ = editor.press("g")
+        played = Preview { first: 0 }
+      }
+      :try_to_edit => _ = editor.press("fzx+-idauU7\r")
+    }
+
+    screens.expect_preview(editor.frame(), sheet, played, now)
+  }
+
+  last_look = sheet.stage_after(sheet.cues.size).map(level => "{level}").join(" ")
+  expect editor.levels_after(20s) == last_look and editor.session.next_timeout() is none
+  _ = editor.press("p")
+  expect editor.version() == model.now
 }
 
 // Whatever a key did, the cues above the cursor look as they did, and in cue-only mode so do those

@@ -33,3 +33,22 @@ test "there's always room for another cue" (goes_up: List<Bool>) {
     if is_up { low = number } else { high = number }
   }
 }
+
+type Hundredths = Int where 1 <= it <= 12_000
+
+fn number_of(value: Hundredths) -> CueNumber {
+  "{value / 100}.{(value % 100).zero_pad(2)}".without_trailing_zeros()
+}
+
+// The claims on a show's order use `precedes` too, so they wouldn't notice a slip in it.
+test "any two numbers are ordered by value, and a new one falls between them" (
+  first: Hundredths,
+  other: Hundredths,
+) {
+  second = each(other, min(first + 1, 12_000))
+  expect precedes(number_of(first), number_of(second)) == (first < second)
+  if first < second {
+    value = between(number_of(first), number_of(second)).to_float() else panic("it's a number")
+    expect F64(first) / 100.0 < value < F64(second) / 100.0
+  }
+}

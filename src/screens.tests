@@ -44,7 +44,7 @@ pub fn expect_sheet(frame: Frame, expected: Version) {
 }
 
 // A bar's height is a percentage, which is drawn in steps of `height_step`.
-data Bar { height: F64, height_step: F64, level: F64, cue: Text }
+data Bar { height: F64, height_step: F64, level: F64, name: Text, cue: Text }
 
 // A line's runs leave out the blanks at its end, so this puts them back.
 fn glyphs_of(line: [Run], columns: Size) -> List<(Char, Style)> {
@@ -80,6 +80,7 @@ fn bars_of(frame: Frame) -> List<Bar> {
         height: F64(eighths) * height_step,
         height_step,
         level: number_in(captions[0].trim()),
+        name: captions[1].trim(),
         cue: captions[3].trim(),
       })
     }
@@ -90,7 +91,7 @@ fn bars_of(frame: Frame) -> List<Bar> {
   bars
 }
 
-// Expects each channel's bar, level and cue to be the model's, on a screen with room for them all.
+// Expects each channel's bar and captions to be the model's, on a screen with room for them all.
 pub fn expect_preview(frame: Frame, sheet: Sheet, preview: Preview, now: Int) {
   standing_by: Text = if sheet.cues.get(preview.next()) is some(cue) {
     "Next: Cue {cue.number} "
@@ -104,6 +105,7 @@ pub fn expect_preview(frame: Frame, sheet: Sheet, preview: Preview, now: Int) {
   expect bars.size == sheet.channels.size
   for channel, bar in bars {
     (level, mover) = preview.channel_at(sheet, channel, now)
+    expect bar.name == sheet.channels[channel]
     expect bar.cue == if mover is some(row) { "Q{sheet.cues[row].number}" } else { "" }
 
     // Each fade rounds by less than a hundredth. Then the number is rounded to the nearest whole

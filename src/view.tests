@@ -74,6 +74,7 @@ test "the sheet scrolls to the cursor" {
 test "the status line says where a level comes from" {
   expect screen_after("jj").contains("Channel 1 at 0, set in this cue")
   expect screen_after("jjj").contains("Channel 1 at 0, carried from cue 3")
+  expect screen_after("jjjjjjj{end}hh").contains("Channel 10 at 75, carried from cue 6.5")
   expect screen_after("l").contains("Channel 2 at 0, not set yet")
 }
 

@@ -100,14 +100,20 @@ fn App.change(edit self, apply: nonblocking fn(edit Show)) {
 
 pub fn App.undo(edit self) {
   claim @version() == ((old @history).earlier.last() else (old self).version())
-  claim if not (old @history).earlier.is_empty() { @history.undone.last() == (old self).version() }
+  claim if not (old @history).earlier.is_empty() {
+    @history.earlier.value + [@version()] == (old @history).earlier.value
+      and @history.undone.value == (old @history).undone.value + [(old self).version()]
+  }
 
   @restore(@history.undo(@version()), "There's nothing to undo.")
 }
 
 pub fn App.redo(edit self) {
   claim @version() == ((old @history).undone.last() else (old self).version())
-  claim if not (old @history).undone.is_empty() { @history.earlier.last() == (old self).version() }
+  claim if not (old @history).undone.is_empty() {
+    @history.undone.value + [@version()] == (old @history).undone.value
+      and @history.earlier.value == (old @history).earlier.value + [(old self).version()]
+  }
 
   @restore(@history.redo(@version()), "There's nothing to redo.")
 }

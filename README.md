@@ -49,16 +49,50 @@ A show is JSON, like [src/sample.json](src/sample.json). Each cue has a level fo
 
 ## What's proved
 
+Each proof is about a call that returns, so none of them rules out a panic.
+
+**The show**
 - A channel's level in a cue is the last one set at or above that cue, zero included, or else 0.
-- After a level is set or made blank, or a cue is deleted, for this cue only, every other cue looks
-  as it did. Setting a level never overwrites one that another cue sets.
-- An inserted cue is blank, and every other cue keeps its look, number and time.
-- A fired cue takes each channel that it sets from where it is at that instant, and leaves the other
-  fades as they are. No level jumps as it's fired, unless its time is zero.
-- A fade never overshoots, and is at its level once its time is up.
-- Whenever the cues are fired, each channel is heading for the sheet's level in the last one fired.
+- Setting a level, or making it blank, changes no number, label, time or name, no level that another
+  cue sets, and no look in an earlier cue or another channel.
+- Deleting a cue removes that cue. The others keep their numbers, labels, times and set levels.
+- After either of those for this cue only, every other cue looks as it did. The next cue is given a
+  level only where the wrong one would carry into it, so it takes over no fade without need. With
+  carry forward, no other cue is given anything.
+- An inserted cue is blank, and every other cue keeps its look, number, label and time.
+- Setting a fade time, labeling a cue and naming a channel each change that one thing. An added
+  channel is blank in every cue, and the rest of the show is as it was.
 - The JSON that's written for a show reads back as the same show.
 
-The rest is only tested: the keys and drawing that use those rules, that a fade moves at an even
-rate, choosing and comparing cue numbers, undo, the questions before quitting or overwriting, and
-saving to the disk, including under crashes and from several editors at once.
+**The preview**
+- It starts at rest, with the look of the cue above the one that's standing by.
+- A fired cue takes each channel that it sets from where it is at that instant, and leaves the other
+  fades as they are. No level jumps as it's fired, unless its time is zero.
+- A fade moves at an even rate, to within 0.01%. It never overshoots, and is at its level once its
+  time is up.
+- Whenever the cues are fired, each channel is heading for the sheet's level in the last one fired,
+  and is there once the fades have had their time. Starting it and firing cues don't change the show.
+
+**The editor**
+- Setting a level and deleting a cue act at the cursor, and reach as far as the cue-only switch says.
+  The cursor is always on the sheet.
+- Each change to the show is one step for undo. Undo and redo bring back the show and the cursor,
+  one step at a time.
+- The editor's own ways to quit drop unsaved changes only after the answer `n`. A show counts as
+  saved only after the call that writes it has succeeded. A save skips its check for another
+  program's changes only after the answer `o`. Nothing but a save or the rescue copy writes a file.
+
+## What's only tested
+
+- Which key does what, reading what's typed, which cue or channel gets a time or a name, and the
+  clock that the preview is given. Generated keys are compared with a plain model, in
+  [src/model.tests](src/model.tests), which also checks that no key edits the show in the preview.
+- The drawing. After each generated step, the sheet's levels, colors and cursor, or the preview's
+  bars and captions, are compared with that model. The status line, the list of running cues and
+  scrolling the preview have only examples.
+- Choosing and comparing cue numbers. The cues are proved to stay in order, but by that comparison.
+- The disk: what a save writes, noticing that something else has changed the file, crashes, several
+  editors at once, and the rescue copy after Ctrl-C or a closed terminal.
+
+The ranges of levels and fade times, and the spelling of cue numbers, are checked at run time as
+they're typed or read from a file.

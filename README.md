@@ -71,11 +71,12 @@ Each proof is about a call that returns, so none of them rules out a panic.
 - A fade moves at an even rate, to within 0.01%. It never overshoots, and is at its level once its
   time is up.
 - Whenever the cues are fired, each channel is heading for the sheet's level in the last one fired,
-  and is there once the fades have had their time. Starting it and firing cues don't change the show.
+  and is there once the fades have had their time. Starting it and firing cues don't change the
+  show.
 
 **The editor**
-- Setting a level and deleting a cue act at the cursor, and reach as far as the cue-only switch says.
-  The cursor is always on the sheet.
+- Setting a level and deleting a cue act at the cursor, and reach as far as the cue-only switch
+  says. The cursor is always on the sheet.
 - Each change to the show is one step for undo. Undo and redo bring back the show and the cursor,
   one step at a time.
 - The editor's own ways to quit drop unsaved changes only after the answer `n`. A show counts as

@@ -1,6 +1,9 @@
 // These tests run the real main on a simulated machine, where a signal can end it.
+import unix { SignalKind }
 import server/scenarios { HostProcess, becomes_true, read_file, set_disk_fault, start_command }
 import ./main
+import ./show { Show }
+import ./templates
 
 fn editor_with_a_new_cue() -> HostProcess {
   editor = start_command("", has_terminal: true)
@@ -8,6 +11,12 @@ fn editor_with_a_new_cue() -> HostProcess {
   editor.type_text("i")
   expect becomes_true(1s, () => editor.terminal_output().contains("unsaved"))
   editor
+}
+
+fn expect_new_cue_in(path: Str) {
+  var edited = templates.sample()
+  edited.insert_cue(1)
+  expect read_file(path) is some(kept) and Show.from_json(kept) == edited
 }
 
 test "a second Ctrl-C doesn't stop the changes from being kept" with scenarios {
@@ -18,6 +27,36 @@ test "a second Ctrl-C doesn't stop the changes from being kept" with scenarios {
     scenarios.wait(100ms)
     editor.signal(:int)  // That's how Ctrl-C arrives once the terminal has been put back.
     expect editor.wait_for_exit(5s) == 130
-    expect read_file("unsaved-show-1.json") is some(kept) and kept.contains(`"1.5"`)
+    expect_new_cue_in("unsaved-show-1.json")
+  })
+}
+
+table Stop  | signal: SignalKind | exit_code: Int {
+  hangup    | :hup               | 129
+  interrupt | :int               | 130
+  quit      | :quit              | 131
+  terminate | :term              | 143
+}
+
+type Pause = Int where 1 <= it <= 500
+type LaterStops = List<(Pause, Stop)> where it.size <= 4
+
+// With no first signal, it's Ctrl-C that stops the editor.
+test "the changes are kept, whatever stops the editor and whatever follows" (
+  first: Stop?,
+  later: LaterStops,
+) with scenarios {
+  scenarios.run(main.main, autostart: false, () => {
+    editor = editor_with_a_new_cue()
+    set_disk_fault(:slow(400ms))
+    if first is some(stop) { editor.signal(stop.signal) } else { editor.type_text("\x03") }
+    for (pause, stop) in later {
+      scenarios.wait(Duration.from_ms(pause))
+      editor.signal(stop.signal)
+    }
+
+    exit_code = editor.wait_for_exit(5s)
+    expect_new_cue_in("unsaved-show-1.json")
+    expect exit_code == (first?.exit_code else 130)
   })
 }

@@ -4,6 +4,7 @@
 import cli
 import io
 import screen_io { ScreenIo }
+import sockets
 import terminal
 import extra/term_ui as ui
 import ./app { App }
@@ -50,12 +51,8 @@ fn rescue_changes(app: App) {
   io.print_error("cuesheet: your unsaved changes are in {copy_path.display()}")
 }
 
-fn main() -> u8 {
-  options = cli.read<Options>("cuesheet") catch e { return cli.report(e) }
-  path: Path = if options.file is some(file) { file.path() } else { "sample-show.json" }
-  saved = show_file.load(path) catch e { return io.report(1, "cuesheet: can't open the show: {e}") }
-  var app =
-    App.new(saved else if options.file is none { templates.sample() } else { templates.blank() })
+// Returns the exit code.
+fn run_editor(edit app: App, path: Path) -> u8 {
   ending = run_on_screen(edit app, path) catch e {
     rescue_changes(app)
     return io.report(1, "cuesheet: can't use the terminal: {e}")
@@ -68,4 +65,16 @@ fn main() -> u8 {
       130  // as a shell reports Ctrl-C
     }
   }
+}
+
+fn main() -> u8 {
+  options = cli.read<Options>("cuesheet") catch e { return cli.report(e) }
+  path: Path = if options.file is some(file) { file.path() } else { "sample-show.json" }
+  saved = show_file.load(path) catch e { return io.report(1, "cuesheet: can't open the show: {e}") }
+  var app =
+    App.new(saved else if options.file is none { templates.sample() } else { templates.blank() })
+
+  // The screen handles these signals while it's up. After that, one such as a second Ctrl-C would
+  // end the program before the changes were rescued.
+  sockets.ignore_signals([:int, :hup, :term, :quit], () => run_editor(edit app, path))
 }

@@ -1,4 +1,5 @@
 // These tests run the real main on a fake terminal. Time is simulated, so waiting takes no time.
+import file_details
 import sockets { FakeSignals }
 import system { FakeDisk, FakeEnv, FakeLog, FakeStdin, FakeStdout }
 import unix { FakeStderr, FakeTerminal }
@@ -101,4 +102,14 @@ test "unsaved changes are kept in a new file after Ctrl-C or a hangup" {
   expect show_file.load("sample-show.json") is none
   expect show_file.load("unsaved-show-1.json").map(show => show.cues.size) == 17
   expect show_file.load("unsaved-show-2.json").map(show => show.cues.size) == 18
+}
+
+test "the changes are kept if the working folder can't be written" {
+  run_as_written()
+  Env.vars["HOME"] = "/home/sam"
+  io.make_folders("/home/sam")
+  file_details.chmod(".", 0o555)
+  Stdin.after(1s, "i\x03")
+  expect main() == 130
+  expect show_file.load("/home/sam/unsaved-show-1.json").map(show => show.cues.size) == 17
 }

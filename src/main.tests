@@ -113,3 +113,21 @@ test "the changes are kept if the working folder can't be written" {
   expect main() == 130
   expect show_file.load("/home/sam/unsaved-show-1.json").map(show => show.cues.size) == 17
 }
+
+test "whichever call to the disk fails, the changes are kept, and no earlier copy is replaced" {
+  run_as_written()
+  Env.vars["HOME"] = "/home/sam"
+  earlier = ["./unsaved-show-1.json", "/home/sam/unsaved-show-1.json"]
+  for name in earlier { Fs.write_file(name, "an earlier copy") }
+  var app = App.new(templates.sample())
+  app.insert_cue(1)
+
+  Fs.failing_calls = [each(0..40)]
+  rescue_changes(app)
+  Fs.failing_calls = []
+
+  (_, some(reported)) =
+    Stderr.bytes.utf8_lossy().trim().cut_text("changes are in ") else panic("they weren't kept")
+  expect show_file.load(system.any_path(reported)) == app.show.value
+  expect earlier.all(name => io.read_text(system.any_path(name)) == "an earlier copy")
+}

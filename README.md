@@ -45,7 +45,8 @@ Two things to try in the sample:
 
 A show is JSON, like [src/sample.json](src/sample.json). Each cue has a level for each channel, with
 `null` for a blank. If Ctrl-C or a closed terminal ends the editor, any unsaved work goes to a new
-`unsaved-show-N.json` in the working folder, which opens like any other show.
+`unsaved-show-N.json` in the working folder, which opens like any other show. If it can't be written
+there, it goes in `~/unsaved-shows`.
 
 ## What's proved
 

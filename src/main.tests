@@ -111,13 +111,14 @@ test "the changes are kept if the working folder can't be written" {
   file_details.chmod(".", 0o555)
   Stdin.after(1s, "i\x03")
   expect main() == 130
-  expect show_file.load("/home/sam/unsaved-show-1.json").map(show => show.cues.size) == 17
+  expect show_file.load("/home/sam/unsaved-shows/unsaved-show-1.json").map(show => show.cues.size)
+    == 17
 }
 
 test "whichever call to the disk fails, the changes are kept, and no earlier copy is replaced" {
   run_as_written()
   Env.vars["HOME"] = "/home/sam"
-  earlier = ["./unsaved-show-1.json", "/home/sam/unsaved-show-1.json"]
+  earlier = ["./unsaved-show-1.json", "/home/sam/unsaved-shows/unsaved-show-1.json"]
   for name in earlier { Fs.write_file(name, "an earlier copy") }
   var app = App.new(templates.sample())
   app.insert_cue(1)

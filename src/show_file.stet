@@ -1,5 +1,6 @@
 // A show's file on the disk.
 import io
+import settings
 import ./show { Show }
 
 // Returns none if there's no such file yet.
@@ -25,12 +26,21 @@ pub fn save(path: Path, show: Show, expected: Show) {
 
 pub fn overwrite(path: Path, show: Show) { io.save(path, show.to_json()) }
 
-// Saves a copy in the working folder, under a name that's free, and returns its path.
+// Saves a copy in the working folder, or in ~/unsaved-shows if that fails, and returns its path.
 pub fn save_rescue_copy(show: Show) -> Path {
+  save_numbered_copy(".", show) catch e {
+    fallback = settings.path("HOME/unsaved-shows") else fail e
+    io.make_folders(fallback)
+    save_numbered_copy(fallback, show)
+  }
+}
+
+// Saves a copy under a name that's free, and returns its path.
+fn save_numbered_copy(folder: Path, show: Show) -> Path {
   var attempt = 0
   loop {
     attempt += 1
-    path: Path = "./unsaved-show-{attempt}.json"
+    path: Path = "{folder}/unsaved-show-{attempt}.json"
     io.save_new(path, show.to_json()) catch io.Error { reason: :exists, .. } { continue }
     return path
   }

@@ -1,5 +1,6 @@
 // Types into the built program, PROGRAM, on a terminal of its own, and checks what it draws.
 import exec
+import file_details
 import io
 import net
 import settings
@@ -14,18 +15,21 @@ fn wait_for(terminal: net.Conn, edit screen: tui.Pane, text: Str) {
   }
 }
 
-// Runs the program on show.json. Each step is some keys, and what the screen should then show.
-fn session(steps: [(Str, Str)]) {
+// Runs the program on a file, in the folder work. Each step is some keys, and what the screen
+// should then show.
+fn session(file: Str, steps: [(Str, Str)]) {
   program = settings.program("PROGRAM") else panic("PROGRAM isn't set")
   options = exec.Start {
     input: :terminal,
     output: :terminal,
+    folder: "work",
     rows: 24,
     columns: 80,
     input_permit: exec.any_input(),
   }
 
-  :started(child) = exec.start("{program} show.json", options) else panic("it didn't start")
+  :started(child) =
+    exec.start("{program} {exec.any_argument(file)}", options) else panic("it didn't start")
   terminal = Exec.stream(child, :input) else panic("it has no terminal")
   var screen = tui.Pane.new(80, 24, 0)
   wait_for(terminal, edit screen, "CARRY FORWARD")
@@ -51,17 +55,27 @@ fn large_show() -> Text {
   "\{\"channels\":[{names.join(",")}],\"cues\":[{cues.join(",")}]}"
 }
 
+// Only the built program is held to the limits in package.stet, which judge where a link leads.
+fn check_links() {
+  io.make_folders("drive")
+  io.copy_file("work/show.json", "drive/hamlet.json")
+  file_details.make_symlink("../drive/hamlet.json", "work/hamlet.json")
+  session("hamlet.json", [("61\rs", "Saved.")])
+}
+
 fn main() {
-  session([
+  io.make_folders("work")
+  session("show.json", [
     ("ikc73\r", "Cue 2 now puts channel 1 back to 0."),
     ("t0.5\rs", "Saved."),
     ("p", "Top of the show"),
     (" ", " 73 "),  // No more keys are pressed, so the bar has to get there by itself.
   ])
-  session([("j", "Channel 1 at 0, set in this cue")])
+  session("show.json", [("j", "Channel 1 at 0, set in this cue")])
+  check_links()
 
-  io.save("show.json", large_show())
-  session([
+  io.save("work/show.json", large_show())
+  session("show.json", [
     ("G", "at 42, carried from cue 1"),
     ("gcdG", "at 42, carried from cue 2"),
     ("as", "Saved."),

@@ -60,7 +60,21 @@ fn check_links() {
   io.make_folders("drive")
   io.copy_file("work/show.json", "drive/hamlet.json")
   file_details.make_symlink("../drive/hamlet.json", "work/hamlet.json")
-  session("hamlet.json", [("61\rs", "Saved.")])
+  file_details.make_symlink("../drive/lear.json", "work/lear.json")
+  file_details.make_symlink("../drive", "work/shows")
+
+  // However a show is named, and whether or not it exists yet, a save goes to the real file.
+  routes = [
+    ("../drive/hamlet.json", "hamlet.json"),
+    ("shows/hamlet.json", "hamlet.json"),
+    ("hamlet.json", "hamlet.json"),
+    ("shows/macbeth.json", "macbeth.json"),
+    ("lear.json", "lear.json"),
+  ]
+  for index, (route, name) in routes {
+    session(route, [("nRoute {index}\rs", "Saved.")])
+    if not io.read_text("drive/{name}").contains("Route {index}") { panic("{route} wasn't saved") }
+  }
 }
 
 fn main() {

@@ -102,6 +102,11 @@ test "a level above 100 is refused, and can be corrected" {
   expect house_after("101j{backspace}\r") == [10, 50, 0, none, none]
 }
 
+test "a level with a decimal point is refused, and can be corrected" {
+  expect house_after("7.5\r") == [100, 50, 0, none, none]
+  expect house_after("7.5\r{backspace.repeat(2)}\r") == [7, 50, 0, none, none]
+}
+
 test "single keys set full, zero and blank, and nudge a level" {
   expect house_after("zjxjfj-") == [0, none, 100, 95, none]
   expect house_after("+j++j-") == [100, 60, 0, none, none]

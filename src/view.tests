@@ -107,6 +107,19 @@ test "a level with a decimal point is refused, and can be corrected" {
   expect house_after("7.5\r{backspace.repeat(2)}\r") == [7, 50, 0, none, none]
 }
 
+test "a number that's typed as a level is set as written, or else refused" {
+  whole = each("", "0", "1", "07", "10", "100", "101")
+  fraction = each("", ".", ".0", ".5", ".25", ",", ",5")
+  var editor = after(whole + fraction)
+  shown = editor.press(each("\r", right))
+  if fraction.is_empty() and whole.to_int() is some(level) and level <= 100 {
+    expect editor.app.show.level(0, 0) == level
+  } else {
+    expect editor.app.show.value == templates.sample()
+    expect shown.contains("A level is") != (whole + fraction).is_empty()
+  }
+}
+
 test "single keys set full, zero and blank, and nudge a level" {
   expect house_after("zjxjfj-") == [0, none, 100, 95, none]
   expect house_after("+j++j-") == [100, 60, 0, none, none]

@@ -22,7 +22,7 @@ Two things to try in the sample:
 | On the sheet | |
 |-|-|
 | arrows, or `h` `j` `k` `l` | Move. PgUp, PgDn, Home, End, `g` and `G` jump |
-| digits, then Enter or an arrow | Set a level from 0 to 100 |
+| digits, then Enter or an arrow | Set a level, which is a whole number from 0 to 100 |
 | `f` `z` `+` `-` | Full, zero, up 5, down 5 |
 | `x` or Delete | Leave the level blank |
 | `c` | Switch between carry forward and this cue only |

@@ -160,7 +160,7 @@ pub fn App.nudge_level(edit self, amount: Int) {
 // Sets the level that was typed. If that isn't a level, it returns false, and the typing goes on.
 pub fn App.enter_level(edit self, digits: Str) -> Bool {
   level = parse_level(digits) else {
-    @notice = :problem("A level is from 0 to 100.")
+    @notice = :problem("A level is a whole number from 0 to 100.")
     return false
   }
 

@@ -225,8 +225,9 @@ fn overwrite_dialog(edit app: App, path: Path) {
 
 fn is_typed(letter: Char) -> Bool { ui.is_pressed(:char(letter)) }
 
+// A decimal point or comma counts too, so that 7.5 is refused, and not taken as 75.
 fn pressed_digit() -> Char? {
-  for digit in "0123456789".chars {
+  for digit in "0123456789.,".chars {
     if is_typed(digit) { return digit }
   }
 

@@ -97,7 +97,7 @@ test "a typed level can be abandoned" {
 }
 
 test "a level above 100 is refused, and can be corrected" {
-  expect screen_after("101\r").contains("A level is from 0 to 100.")
+  expect screen_after("101\r").contains("A level is a whole number from 0 to 100.")
   expect house_after("{"9".repeat(30)}\r") == [100, 50, 0, none, none]
   expect house_after("101j{backspace}\r") == [10, 50, 0, none, none]
 }

@@ -71,6 +71,18 @@ test "the sheet scrolls to the cursor" {
   expect screen.contains("House up") and screen.contains("Flash") and not screen.contains("Preset")
 }
 
+test "a level isn't cut short by the edge of the screen" {
+  expect screen_after("i".repeat(190)).lines()[4].ends_with(" 100")
+}
+
+test "the longest fade time is shown whole" {
+  expect screen_after("t10000.25\r").contains(" 10000.25s │")
+}
+
+test "a tab in a label doesn't push the fade time out of its column" {
+  expect screen_after("n{clear_line}\x1b[200~Act\tone\x1b[201~\r").lines()[4].contains(" 3s │")
+}
+
 test "the status line says where a level comes from" {
   expect screen_after("jj").contains("Channel 1 at 0, set in this cue")
   expect screen_after("jjj").contains("Channel 1 at 0, carried from cue 3")

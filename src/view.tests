@@ -4,7 +4,7 @@ import extra/tui { Frame, Style }
 import ./app { Cursor }
 import ./model { Model, Preview, Sheet, Version }
 import ./screens
-import ./show { Level, Show }
+import ./show { FadeTime, Level, Show }
 import ./templates
 
 with Fs, Disk, FileInfo, FileControl = FakeDisk.new()
@@ -544,5 +544,44 @@ test "every screen can be drawn at any size" (columns: u8, rows: u8) {
   editor.session.resize((Int(columns), Int(rows)))
   for keys in ["N月光 ☾\r", "G{end}5", "t", "?", "gp         {end}", "q"] {
     _ = editor.press(escape + keys)
+  }
+}
+
+type Columns = Int where 10 <= it <= 140
+type Places = Int where 1 <= it <= 140
+
+test "no number is cut short unmarked, whatever the width and the names" (
+  columns: Columns,
+  places: Places,
+  fade: FadeTime,
+  words: (Text, Text),
+) {
+  set_time_limit(120s)
+  number = each("1", "1." + "9".repeat(places))
+  var show = Show.from_json(
+    `{"channels":["","",""],"cues":[{"number":"#","levels":[100,100,100]}]}`.replace("#", number)
+  )
+  name = words.0 + each("", "\t") + words.1
+  show.set_label(0, name)
+  show.rename_channel(0, name)
+  show.set_fade(0, fade)
+  time = "{fade.text().without_trailing_zeros()}s"
+  var editor = Editor { app: App.new(show), session: ui.Session.new((columns, 24)) }
+
+  // The sheet has the whole time and at least one whole level, or else says that it has no room.
+  sheet = editor.press("")
+  if columns < 30 {
+    expect sheet.contains("Too narrow") and not sheet.contains("│")
+  } else {
+    parts = sheet.lines()[4].split_text("│").list()
+    expect parts.size > 1 and parts[parts.size - 2].ends_with(" {time} ")
+    expect Set.of(parts[parts.size - 1].words().map(word => "{word}")).keys() == ["100"]
+  }
+
+  standing_by = copy editor.press("p").lines()[1]
+  expect standing_by.ends_with("({time})") or standing_by.ends_with("…")
+  if fade > 0 {
+    running = copy editor.press(" ").lines()[18]
+    expect running.ends_with("s  3 channels") or running.ends_with("…")
   }
 }

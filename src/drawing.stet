@@ -1,22 +1,30 @@
 // What the sheet and the preview share as they draw.
-import extra/tui { Style }
+import extra/tui { Frame, Style }
 
 pub const plain = Style {}
 pub const strong = Style { bold: true }
 pub const muted = Style { dim: true }
 
+// A tab becomes a space, because its own width would depend on where the text is put.
+fn shortened(text: Str, width: Size) -> Text { tui.truncate(text.replace("\t", " "), width) }
+
+// Puts a line of text across the frame. If it's too long, it ends in an ellipsis.
+pub fn put_line(edit frame: Frame, row: Int, text: Str, style: Style) {
+  frame.put(1, row, shortened(text, max(frame.columns - 1, 0)), style)
+}
+
 pub fn align_left(text: Str, width: Size) -> Text {
-  shown = tui.truncate(text, width)
+  shown = shortened(text, width)
   shown + " ".repeat(width - tui.display_width(shown))
 }
 
 pub fn align_right(text: Str, width: Size) -> Text {
-  shown = tui.truncate(text, width)
+  shown = shortened(text, width)
   " ".repeat(width - tui.display_width(shown)) + shown
 }
 
 pub fn align_center(text: Str, width: Size) -> Text {
-  shown = tui.truncate(text, width)
+  shown = shortened(text, width)
   align_left(" ".repeat((width - tui.display_width(shown)) / 2) + shown, width)
 }
 

@@ -1,6 +1,6 @@
 // Draws the preview: a bar for each channel, the cue that's standing by and those that are fading.
 import extra/tui { Color, Frame, Style }
-import ./drawing { align_center, align_left, muted, plain, strong }
+import ./drawing { align_center, align_left, muted, plain, put_line, strong }
 import ./playback { Fade, Milliseconds, Playback, RunningCue, steps_per_percent }
 import ./show { Show, seconds_text }
 
@@ -32,7 +32,7 @@ pub fn draw(
   count = visible_channels(show, frame.columns)
   slot = ((frame.columns - axis_width - 1) / count).clamp(min_slot_width, max_slot_width)
 
-  frame.put(1, 0, describe_position(show, playback), strong)
+  put_line(edit frame, 0, describe_position(show, playback), strong)
   frame.put(1, 2, "100", muted)
   frame.put(3, height + 2, "0", muted)
   for offset in 0..count {
@@ -107,7 +107,7 @@ fn draw_running(edit frame: Frame, show: Show, running: [RunningCue], rows: Size
   for index, cue in running.first_items(rows) {
     y = frame.rows - rows + index
     if index == rows - 1 and running.size > rows {
-      return frame.put(1, y, "and {running.size - index} earlier cues", muted)
+      return put_line(edit frame, y, "and {running.size - index} earlier cues", muted)
     }
 
     done = track * cue.elapsed / cue.length
@@ -116,6 +116,6 @@ fn draw_running(edit frame: Frame, show: Show, running: [RunningCue], rows: Size
     remaining = "{tenths / 10}.{tenths % 10}s".pad_start(7)
     channels = cue.channels.with_noun("channel", "channels")
     title = align_left(cue_title(show, cue.row), 24)
-    frame.put(1, y, "{title} {progress}{remaining}  {channels}", cue_style(cue.row))
+    put_line(edit frame, y, "{title} {progress}{remaining}  {channels}", cue_style(cue.row))
   }
 }

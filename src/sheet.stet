@@ -10,30 +10,42 @@ pub const carried_style = Style { color: :cyan }
 const selected_style = Style { bold: true, reverse: true }
 
 const heading_rows = 3
-const fade_width = 8
+const fade_width = " 86399.99s".size
+const min_cell_width = 6
+
+// This is room for a short cue number and label, the fade time and one level.
+const min_columns = 30
 
 // `side` is the width of all that's left of the levels.
 data Layout { number: Size, label: Size, side: Size, cell: Size, rows: Size, channels: Size }
 
 fn layout_for(app: App, frame: Frame) -> Layout {
-  var number = "Cue".size
-  for cue in app.show.cues { number = max(number, cue.number.size) }
+  require frame.columns >= min_columns
+
+  var longest_number = "Cue".size
+  for cue in app.show.cues { longest_number = max(longest_number, cue.number.size) }
   label = (frame.columns / 6).clamp(5, 30)
-  side = number + label + fade_width + 4
-  room = max(frame.columns - side - 2, 0)
-  cell = (room / app.show.channels.size).clamp(6, 12)
+  beside_number = label + fade_width + 4
+  usable = frame.columns - 2
+
+  // A long cue number is shortened to leave room for a level, since 100 cut short would read as 10.
+  number = min(longest_number, usable - beside_number - min_cell_width)
+  side = number + beside_number
+  room = usable - side
+  cell = (room / app.show.channels.size).clamp(min_cell_width, 12)
   Layout {
     number,
     label,
     side,
     cell,
     rows: (frame.rows - heading_rows).clamp(1, app.show.cues.size),
-    channels: (room / cell).clamp(1, app.show.channels.size),
+    channels: min(room / cell, app.show.channels.size),
   }
 }
 
 // Scrolls to the cursor, and draws the part of the sheet that fits.
 pub fn draw(edit frame: Frame, edit app: App) {
+  if frame.columns < min_columns { return frame.put(0, 0, "Too narrow for the sheet", strong) }
   layout = layout_for(app, frame)
   app.scroll.row = scrolled(app.scroll.row, app.cursor.row, layout.rows, app.show.cues.size)
   app.scroll.channel =

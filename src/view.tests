@@ -437,7 +437,7 @@ test "keys do to the show and its sheet what they do to a model" (row: SmallRow,
   set_time_limit(120s)
 
   // There's room for four cues and four channels, so the sheet has to scroll.
-  var (editor, model) = small_editor(row, each(true, false), (50, 10))
+  var (editor, model) = small_editor(row, each(true, false), (52, 10))
   opened = copy model.now.sheet
   for step in steps {
     editor.take_step(edit model, step)

@@ -58,8 +58,8 @@ Each proof is about a call that returns, so none of them rules out a panic.
   cue sets, and no look in an earlier cue or another channel.
 - Deleting a cue removes that cue. The others keep their numbers, labels, times and set levels.
 - After either of those for this cue only, every other cue looks as it did. The next cue is given a
-  level only where the wrong one would carry into it, so it takes over no fade without need. With
-  carry forward, no other cue is given anything.
+  level only where the wrong one would carry into it. That keeps the looks, and not the fades, since
+  the next cue then takes that channel over. With carry forward, no other cue is given anything.
 - An inserted cue is blank, and every other cue keeps its look, number, label and time.
 - Setting a fade time, labeling a cue and naming a channel each change that one thing. An added
   channel is blank in every cue, and the rest of the show is as it was.
@@ -90,11 +90,13 @@ Each proof is about a call that returns, so none of them rules out a panic.
   clock that the preview is given. Generated keys are compared with a plain model, in
   [src/model.tests](src/model.tests), which also checks that no key edits the show in the preview.
 - The drawing. After each generated step, the sheet's levels, colors and cursor, or the preview's
-  bars and captions, are compared with that model. The status line, the list of running cues and
-  scrolling the preview have only examples.
+  bars and captions, are compared with that model. Generated widths and names check that no number
+  is cut short without an ellipsis. The status line, the list of running cues and scrolling the
+  preview have only examples.
 - Choosing and comparing cue numbers. The cues are proved to stay in order, but by that comparison.
 - The disk: what a save writes, noticing that something else has changed the file, crashes, several
-  editors at once, and the rescue copy after Ctrl-C or a closed terminal.
+  editors at once, links, and the rescue copy after Ctrl-C or a closed terminal, even if more
+  signals follow or a call to the disk fails.
 
 The ranges of levels and fade times, and the spelling of cue numbers, are checked at run time as
 they're typed or read from a file.

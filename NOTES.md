@@ -1,22 +1,7 @@
 # Notes
 
 ## Open questions
-- Does "for this cue only" cover deleting a cue, and making a level blank? Here it does, so in
-  cue-only mode neither one changes a later look.
-- A cue-only change to the last cue has no next cue to put it right. Should a cue that's added after
-  it later undo the change? Here it doesn't: a new cue always begins blank.
-- If I make a cue-only change and then set the old level again, should the next cue lose the level
-  that it was given? Here it keeps it, unless I undo. No look changes, but a fade can: after `c` `+`
-  `-` on the Sun in the sample's cue 5, cue 6 cuts the sunset short.
-- Should there be a way to renumber cues? Here there's none, and a run of cues inserted between two
-  others gains a digit for every four, so the twentieth after cue 1 is 1.99999.
-- Should there be a "save as"? Here there's none. If the file can't be written, as when its folder
-  is misspelled, I find out at the first save, and can only fix that from outside, or press Ctrl-C
-  for a rescue copy.
-- Should quitting look at the file? Here it doesn't, so if the file was deleted or replaced since my
-  last save, and I've changed nothing since, `q` quits without asking.
-- Should undo have a limit? Here it has none, and each added channel keeps a copy of the whole show.
-  Adding 500 channels to 1,000 cues of 512 takes 3.7 GB.
+None.
 
 ## Rules that must always hold
 1. A level carries forward until a later cue sets that channel. Zero is a level, and blank is not.
@@ -26,11 +11,18 @@
 5. A fade starts from wherever its channel is at that instant, and lands on its level on time.
 6. The preview ends up at the look that the sheet shows, however fast I fire the cues.
 7. The show that I save is the show that I get back, and my changes aren't dropped unless I say so.
+8. The editor never quits with my changes unwritten unless I chose to discard them. After Ctrl-C or
+   a signal it keeps them if it can.
+9. The show counts as saved only when its own file holds it. A copy doesn't count.
 
 ## Other rules
 - The stage is dark before the first cue.
 - Cue-only mode stays on until it's switched off. It gives the next cue a level only if that cue was
-  blank there and its look would have changed. That level then stays, like any other that's set.
+  blank there and its look would have changed. That level then stays, like any other that's set,
+  even if I set the old level again by hand.
+- Cue-only covers making a level blank and deleting a cue, so neither one changes a later look.
+- A new cue always begins blank, so a cue-only change to the last cue carries into a cue that's
+  added after it.
 - A cue has one fade time, from 0 to 86,400 seconds in hundredths. A new cue's is 3 seconds.
 - A cue that sets a channel takes it over, even if the channel was already heading for that level.
 - A new cue takes the next whole number if that's free, and otherwise a point number, such as 2.5.
@@ -41,3 +33,22 @@
 - A file that isn't a valid show is refused with exit code 1, and left alone.
 - If something else has changed the file since it was opened or saved, a save asks first. If the
   file is gone, or already holds the same show, it doesn't ask.
+- "Save and quit" quits with exit code 0 once the show is saved, even if it had to ask first. A save
+  that began with `s` never quits. Esc at any question writes nothing, returns to the sheet and
+  calls off the quit.
+- A save that fails gives the reason, and waits for `c`, which keeps a copy, or Esc. The copy is the
+  numbered one that Ctrl-C writes, and never replaces a file. It's written even if nothing is
+  marked unsaved, since the show's own file may be gone.
+- After that copy, "save and quit" quits with exit code 0 and prints where the copy is. After `s`,
+  the sheet says where it is, and `s` still goes to the show's own file.
+- If the copy fails too, the same question stays up with both reasons, so `c` tries again.
+- At 80 columns the reason, both answers and the copy's name can be read, however long the paths.
+
+### Limits
+- Cues can't be renumbered. A run of cues inserted between two others gains a digit for every four,
+  so the twentieth after cue 1 is 1.99999.
+- There's no "save as". The copy that a failed save offers serves for that.
+- Quitting with nothing unsaved doesn't look at the file, so `q` doesn't ask if it has been deleted
+  or replaced since.
+- Undo has no limit, and each added channel keeps a copy of the whole show. Adding 500 channels to
+  1,000 cues of 512 takes 3.7 GB.

@@ -17,6 +17,13 @@ Two things to try in the sample:
 - Back on the sheet, move to House in cue 4, press `c`, and type `40` and Enter. Cue 5 gets the `0`
   that keeps the rest of the show as it was.
 
+Two things to know about a change for this cue only:
+- The last cue has no next cue to put things back, so a change there carries into a cue that's added
+  after it.
+- A level that the next cue was given stays there, even if you set the old level again by hand. That
+  cue then takes the channel over, which can cut a slow fade short. Undo, or `x` on that level,
+  takes it out.
+
 ## Keys
 
 | On the sheet | |

@@ -151,6 +151,19 @@ test "the editor says what it gave the next cue, until the next key" {
   expect not screen_after("cjjjfj").contains("now puts")
 }
 
+test "a cue-only change to the last cue carries into a cue that's added after it" {
+  var editor = after("Gc40\r")
+  expect editor.press("i").contains("Channel 1 at 40, carried from cue 15")
+  expect editor.app.show.cues[editor.app.cursor.row].number == "16"
+}
+
+test "a level that cue-only gave to the next cue stays, until undo or x takes it out" {
+  var editor = after("jjjjllllllc+-")  // This is the Sun, in the slow sunset.
+  expect editor.app.show.cues[4..6].map(cue => cue.levels[6]) == [0, 0]
+  _ = editor.press(each("uu", "jx"))
+  expect editor.app.show.value == templates.sample()
+}
+
 test "t sets a fade time" {
   (typed, expected) = each(("2.5", "2.5"), ("0", "0"), (".25", "0.25"), ("90s", "90"), ("", "3"))
   editor = after("t{typed}\r")

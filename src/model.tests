@@ -130,3 +130,43 @@ pub fn Preview.channel_at(self, sheet: Sheet, channel: Int, now: Int) -> (F64, I
   (from, _) = earlier.channel_at(sheet, channel, start)
   (from + (F64(level) - from) * F64(now - start) / F64(cue.fade_ms), earlier.next())
 }
+
+// What each question shows, and the keys that answer it. The sheet counts as one too.
+pub table Question | shown: Str                            | keys: Str {
+  sheet            | "all keys"                            | "sq"
+  save_changes     | "Save your changes?"                  | "yn\x1b"
+  overwrite        | "Something else has changed the file" | "o\x1b"
+}
+
+// Saving and quitting. One level stands for a whole show.
+pub data Saving {
+  level: Int,
+  last_saved: Int,
+  file: Int?,
+  question: Question = :sheet,
+  wants_to_quit: Bool = false,
+  has_quit: Bool = false,
+}
+
+pub fn Saving.open(level: Int) -> Saving { Saving { level, last_saved: level, file: level } }
+
+pub fn Saving.press(edit self, key: Char) {
+  match (@question, key) {
+    (_, '\x1b') => (@question, @wants_to_quit) = (:sheet, false)
+    (:sheet, 'q') if @level == @last_saved => @has_quit = true
+    (:sheet, 'q') => (@question, @wants_to_quit) = (:save_changes, true)
+    (:save_changes, 'n') => @has_quit = true
+    (:sheet, 's') | (:save_changes, 'y') | (:overwrite, 'o') => @save()
+    else => {}
+  }
+}
+
+fn Saving.save(edit self) {
+  is_changed = @file is some(found) and found != @last_saved and found != @level
+  if is_changed and @question is not :overwrite {
+    @question = :overwrite
+  } else {
+    (@file, @last_saved) = (@level, @level)
+    (@question, @has_quit) = (:sheet, @wants_to_quit)
+  }
+}

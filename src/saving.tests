@@ -1,7 +1,8 @@
 // These tests save and quit in the real main, on a simulated machine with a terminal of 80 columns.
 import extra/tui
-import server/scenarios { HostProcess, read_file, start_command, write_file }
+import server/scenarios { HostProcess, main_host, read_file, start_command, write_file }
 import ./main
+import ./model { Saving }
 import ./show { Show }
 import ./templates
 
@@ -57,5 +58,83 @@ test "Esc calls off the quit, so a later save doesn't end the editor" with scena
     sheet = press(editor, "so")
     expect_overwritten()
     expect editor.exit_code() is none and sheet.contains("Saved.") and sheet.contains("all keys")
+  })
+}
+
+fn show_at(level: Int) -> Text {
+  `{"channels":["Sun"],"cues":[{"number":"1","levels":[#]}]}`.replace("#", "{level}")
+}
+
+fn level_in(path: Str) -> Int? {
+  read_file(path).map(text => Show.from_json(text).level(0, 0))
+}
+
+type Event = nothing | file_changes | file_vanishes
+
+// Something happens. Then a key that isn't an answer is pressed, and then one that is.
+data Turn { event: Event, stray_key: u8, answer: u8 }
+
+// The show may be edited. Then come s or q and the answers, until the sheet is back.
+data Attempt { skips_edit: Bool, turns: [Turn; 5] }
+
+fn take_turn(editor: HostProcess, edit model: Saving, turn: Turn) {
+  match turn.event {
+    :nothing => {}
+    :file_changes => {
+      write_file("show.json", show_at(99))
+      model.file = 99
+    }
+    :file_vanishes => {
+      _ = main_host().edit_disk(disk => disk.files.swap_remove("show.json"))
+      model.file = none
+    }
+  }
+
+  answers = model.question.keys.char_list()
+  if model.question is not :sheet {
+    others = "sqynocdfu7?\r".char_list().filter(key => not answers.has(key))
+    expect press(editor, "") == press(editor, "{others[turn.stray_key % others.size]}")
+  }
+
+  answer = answers[turn.answer % answers.size]
+  editor.type_text("{answer}")
+  model.press(answer)
+}
+
+fn expect_same(editor: HostProcess, model: Saving) {
+  screen = press(editor, "")
+  expect level_in("show.json") == model.file
+  if model.has_quit {
+    expect editor.exit_code() == 0
+  } else {
+    expect editor.exit_code() is none and screen.contains(model.question.shown)
+    expect screen.lines()[0].contains("unsaved") == (model.level != model.last_saved)
+    expect screen.contains("│") and screen.lines()[4].ends_with(" {model.level}")
+  }
+}
+
+test "the editor saves, asks and quits just when a model does" (attempts: [Attempt; 8])
+    with scenarios {
+  set_time_limit(120s)
+  scenarios.run(main.main, autostart: false, () => {
+    write_file("show.json", show_at(1))
+    var editor = open("show.json"), model = Saving.open(1)
+    for attempt in attempts {
+      if model.question is :sheet and not attempt.skips_edit {
+        model.level += 1
+        _ = press(editor, "{model.level}\r")
+      }
+
+      for turn in attempt.turns {
+        take_turn(editor, edit model, turn)
+        expect_same(editor, model)
+        if model.has_quit or model.question is :sheet { break }
+      }
+
+      if model.has_quit {
+        write_file("show.json", show_at(1))
+        (editor, model) = (open("show.json"), Saving.open(1))
+      }
+    }
   })
 }

@@ -15,6 +15,10 @@ pub table Field | prompt: Str {
   channel_name  | "Channel name:"
 }
 
+// What the user asked for along with a save. Each question on the way holds it, so that it lasts
+// until the save goes through, and no longer than the questions do.
+pub type AfterSave = keep_editing | quit
+
 pub type Mode =
   | browsing
   // The digits of a level are being typed.
@@ -24,7 +28,7 @@ pub type Mode =
   | previewing(Playback)
   | reading_help
   | confirming_quit
-  | confirming_overwrite
+  | confirming_overwrite(AfterSave)
 
 spec fn Cursor.is_in(self, show: Show) -> Bool {
   @row < show.cues.size and @channel < show.channels.size

@@ -13,7 +13,7 @@ import ./templates
 import ./view
 
 // The claims on these functions keep changes from being lost, so no other code may do their jobs.
-claim never uses ui.quit except [view.quit, view.quit_dialog]
+claim never uses ui.quit except [view.quit, view.quit_dialog, view.save]
 claim never uses App.mark_saved except [view.save]
 claim never uses files except [files.read, view.save, show_file.save_rescue_copy]
 

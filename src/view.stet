@@ -2,7 +2,7 @@
 import io
 import extra/term_ui as ui
 import extra/tui { Run, Style }
-import ./app { App, Field }
+import ./app { AfterSave, App, Field }
 import ./drawing { muted, strong }
 import ./playback { Playback }
 import ./preview
@@ -33,7 +33,7 @@ const help = """
 pub fn screen(edit app: App, path: Path) {
   // A save that doesn't check the file first needs the answer o.
   claim before show_file.overwrite(_, _) {
-    old app.mode is :confirming_overwrite and is_typed('o') returned true
+    old app.mode is :confirming_overwrite(_) and is_typed('o') returned true
   }
 
   // Any key dismisses a notice, and then goes on to its own handler.
@@ -57,7 +57,7 @@ pub fn screen(edit app: App, path: Path) {
     :previewing(playback) => preview_keys(edit app, playback.next)
     :reading_help => help_dialog(edit app)
     :confirming_quit => quit_dialog(edit app, path)
-    :confirming_overwrite => overwrite_dialog(edit app, path)
+    :confirming_overwrite(after_save) => overwrite_dialog(edit app, path, after_save)
   }
 }
 
@@ -90,7 +90,7 @@ fn browsing_keys(edit app: App, path: Path) {
   if is_typed('u') { app.undo() }
   if is_typed('U') { app.redo() }
   if is_typed('?') { app.mode = :reading_help }
-  if is_typed('s') { save(edit app, path) }
+  if is_typed('s') { save(edit app, path, :keep_editing) }
   if is_typed('p') { app.preview_from(app.cursor.row) }
   if is_typed('q') { quit(edit app) }
 }
@@ -158,7 +158,7 @@ fn quit(edit app: App) {
   if app.has_unsaved_changes() { app.mode = :confirming_quit } else { ui.quit() }
 }
 
-fn save(edit app: App, path: Path, overwrites: Bool = false) {
+fn save(edit app: App, path: Path, after_save: AfterSave, overwrites: Bool = false) {
   claim app.show == old app.show
   claim if not overwrites { show_file.overwrite never called }
 
@@ -171,6 +171,12 @@ fn save(edit app: App, path: Path, overwrites: Bool = false) {
       identical(to, path) and show == app.baseline.value
     }
 
+  // It quits just when it was asked to and the show has been written. A question passes that on.
+  claim (ui.quit called)
+    == (after_save is :quit and (show_file.save returned _ or show_file.overwrite returned _))
+  claim not ui.quit called or app.show == app.baseline
+  claim if app.mode is :confirming_overwrite(asked) { asked == after_save }
+
   app.mode = :browsing
   {
     if overwrites {
@@ -180,9 +186,10 @@ fn save(edit app: App, path: Path, overwrites: Bool = false) {
     }
 
     app.mark_saved()
+    if after_save is :quit { ui.quit() }
   } catch e {
     match e {
-      show_file.ChangedElsewhere(_) => app.mode = :confirming_overwrite
+      show_file.ChangedElsewhere(_) => app.mode = :confirming_overwrite(after_save)
       io.Error(reason) => app.notice = :problem("Not saved: {reason}")
     }
   }
@@ -205,20 +212,16 @@ fn quit_dialog(edit app: App, path: Path) {
 
   ui.dialog("quit", "Save your changes?", () => {
     hints([("y", "save and quit"), ("n", "discard them"), ("Esc", "go back")])
-    if is_typed('y') {
-      save(edit app, path)
-      if not app.has_unsaved_changes() { ui.quit() }
-    }
-
+    if is_typed('y') { save(edit app, path, :quit) }
     if is_typed('n') { ui.quit() }
     if ui.is_pressed(:escape) { app.mode = :browsing }
   })
 }
 
-fn overwrite_dialog(edit app: App, path: Path) {
+fn overwrite_dialog(edit app: App, path: Path, after_save: AfterSave) {
   ui.dialog("overwrite", "Something else has changed the file", () => {
     hints([("o", "overwrite it"), ("Esc", "go back")])
-    if is_typed('o') { save(edit app, path, overwrites: true) }
+    if is_typed('o') { save(edit app, path, after_save, overwrites: true) }
     if ui.is_pressed(:escape) { app.mode = :browsing }
   })
 }

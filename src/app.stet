@@ -19,6 +19,9 @@ pub table Field | prompt: Str {
 // until the save goes through, and no longer than the questions do.
 pub type AfterSave = keep_editing | quit
 
+// Why a save failed, and why the copy that was to stand in for it did too, if it has.
+pub data FailedSave { after_save: AfterSave, reason: Text, copy_reason: Text? = none }
+
 pub type Mode =
   | browsing
   // The digits of a level are being typed.
@@ -29,6 +32,7 @@ pub type Mode =
   | reading_help
   | confirming_quit
   | confirming_overwrite(AfterSave)
+  | offering_copy(FailedSave)
 
 spec fn Cursor.is_in(self, show: Show) -> Bool {
   @row < show.cues.size and @channel < show.channels.size
@@ -56,6 +60,8 @@ pub type App {
   pub mode: Mode = :browsing,
   pub draft: Text = "",
   pub notice: Notice? = none,
+  // Where the changes are, if the user quit by keeping a copy.
+  pub parting_copy: Path? = none,
   // The show as it was opened, or last saved.
   pub readonly baseline: Frozen<Show>,
   history: History<Version> = History.new(),

@@ -13,7 +13,7 @@ import ./templates
 import ./view
 
 // The claims on these functions keep changes from being lost, so no other code may do their jobs.
-claim never uses ui.quit except [view.quit, view.quit_dialog, view.save]
+claim never uses ui.quit except [view.quit, view.quit_dialog, view.save, view.keep_copy]
 claim never uses App.mark_saved except [view.save]
 claim never uses files except [files.read, view.save, show_file.save_rescue_copy]
 
@@ -40,6 +40,10 @@ fn run_on_screen(edit app: App, path: Path) -> ui.Ending {
   ending
 }
 
+fn report_copy(copy_path: Path) {
+  io.print_error("cuesheet: your unsaved changes are in {copy_path.display()}")
+}
+
 // After Ctrl-C or a closed terminal, nobody has said whether the changes are wanted. So they're
 // kept, but not in the show's own file.
 fn rescue_changes(app: App) {
@@ -48,7 +52,7 @@ fn rescue_changes(app: App) {
     return io.print_error("cuesheet: couldn't keep your unsaved changes: {e}")
   }
 
-  io.print_error("cuesheet: your unsaved changes are in {copy_path.display()}")
+  report_copy(copy_path)
 }
 
 // Returns the exit code.
@@ -59,7 +63,10 @@ fn run_editor(edit app: App, path: Path) -> u8 {
   }
 
   match ending {
-    :quit => 0
+    :quit => {
+      if app.parting_copy is some(copy_path) { report_copy(copy_path) }
+      0
+    }
     :interrupted => {
       rescue_changes(app)
       130  // as a shell reports Ctrl-C

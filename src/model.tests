@@ -136,13 +136,19 @@ pub table Question | shown: Str                            | keys: Str {
   sheet            | "all keys"                            | "sq"
   save_changes     | "Save your changes?"                  | "yn\x1b"
   overwrite        | "Something else has changed the file" | "o\x1b"
+  keep_copy        | "keep a copy"                         | "c\x1b"
+  copy_failed      | "The copy failed"                     | "c\x1b"
 }
+
+pub type Broken = nothing | own_file | every_file
 
 // Saving and quitting. One level stands for a whole show.
 pub data Saving {
   level: Int,
   last_saved: Int,
   file: Int?,
+  copies: List<Int> = [],
+  broken: Broken = :nothing,
   question: Question = :sheet,
   wants_to_quit: Bool = false,
   has_quit: Bool = false,
@@ -157,16 +163,28 @@ pub fn Saving.press(edit self, key: Char) {
     (:sheet, 'q') => (@question, @wants_to_quit) = (:save_changes, true)
     (:save_changes, 'n') => @has_quit = true
     (:sheet, 's') | (:save_changes, 'y') | (:overwrite, 'o') => @save()
+    (:keep_copy | :copy_failed, 'c') => @keep_copy()
     else => {}
   }
 }
 
 fn Saving.save(edit self) {
   is_changed = @file is some(found) and found != @last_saved and found != @level
-  if is_changed and @question is not :overwrite {
+  if @broken is not :nothing {
+    @question = :keep_copy
+  } else if is_changed and @question is not :overwrite {
     @question = :overwrite
   } else {
     (@file, @last_saved) = (@level, @level)
+    (@question, @has_quit) = (:sheet, @wants_to_quit)
+  }
+}
+
+fn Saving.keep_copy(edit self) {
+  if @broken is :every_file {
+    @question = :copy_failed
+  } else {
+    @copies.push(@level)
     (@question, @has_quit) = (:sheet, @wants_to_quit)
   }
 }

@@ -2,7 +2,7 @@
 import extra/tui
 import server/scenarios { HostProcess, main_host, read_file, start_command, write_file }
 import ./main
-import ./model { Saving }
+import ./model { Broken, Saving }
 import ./show { Show }
 import ./templates
 
@@ -61,6 +61,69 @@ test "Esc calls off the quit, so a later save doesn't end the editor" with scena
   })
 }
 
+const misspelled = "shwos/hamlet.json"
+
+fn files_on_disk() -> List<Text> { main_host().edit_disk(disk => disk.files.keys()) }
+
+fn is_unsaved_sheet(screen: Str) -> Bool {
+  screen.contains("all keys") and screen.lines()[0].ends_with("unsaved  CARRY FORWARD")
+}
+
+test "a failed save offers a copy, which doesn't count as a save" with scenarios {
+  scenarios.run(main.main, autostart: false, () => {
+    editor = open(misspelled)
+    offer = press(editor, "fs")
+    expect offer.contains("no such file or folder") and offer.contains("c keep a copy  Esc go back")
+    for key in ["n", "d", "q"] { expect press(editor, key) == offer }
+
+    sheet = press(editor, "c")
+    expect is_unsaved_sheet(sheet) and sheet.contains("unsaved-show-1.json")
+    first = show_in("unsaved-show-1.json")
+    expect first.cues.size == 1 and first.cues[0].levels[0] == 100
+
+    _ = press(editor, "zqyc")
+    expect editor.exit_code() == 0
+    expect editor.terminal_output().contains("your unsaved changes are in ./unsaved-show-2.json")
+    expect show_in("unsaved-show-2.json").cues[0].levels[0] == 0
+    expect show_in("unsaved-show-1.json") == first
+  })
+}
+
+test "Esc after a failed save writes nothing, and calls off the quit" with scenarios {
+  scenarios.run(main.main, autostart: false, () => {
+    editor = open(misspelled)
+    expect is_unsaved_sheet(press(editor, "fqy{escape}")) and files_on_disk().is_empty()
+    main_host().edit_disk(disk => { disk.folders["shwos"] = true })
+    expect press(editor, "s").contains("Saved.") and editor.exit_code() is none
+    expect show_in(misspelled).level(0, 0) == 100
+    _ = press(editor, "q")
+    expect editor.exit_code() == 0
+  })
+}
+
+test "the editor stays open if the copy fails too" with scenarios {
+  scenarios.run(main.main, autostart: false, settings: ["HOME=/home/sam"], () => {
+    main_host().edit_disk(disk => {
+      disk.denied = ["unsaved-show-1.json", "/home/sam/unsaved-shows"]
+    })
+
+    editor = open(misspelled)
+    offer = press(editor, "fqyc")
+    expect offer.contains("The copy failed") and offer.contains("access is denied")
+    sheet = press(editor, escape)
+    expect is_unsaved_sheet(sheet) and sheet.contains("Channel 1 at 100, set in this cue")
+    expect editor.exit_code() is none and files_on_disk().is_empty()
+  })
+}
+
+test "Ctrl-C after a failed save keeps the changes, as it does anywhere" with scenarios {
+  scenarios.run(main.main, autostart: false, () => {
+    editor = open(misspelled)
+    _ = press(editor, "f{each("s", "qy")}\x03")
+    expect editor.exit_code() == 130 and show_in("unsaved-show-1.json").level(0, 0) == 100
+  })
+}
+
 fn show_at(level: Int) -> Text {
   `{"channels":["Sun"],"cues":[{"number":"1","levels":[#]}]}`.replace("#", "{level}")
 }
@@ -69,7 +132,9 @@ fn level_in(path: Str) -> Int? {
   read_file(path).map(text => Show.from_json(text).level(0, 0))
 }
 
-type Event = nothing | file_changes | file_vanishes
+fn copy_name(index: Int) -> Text { "unsaved-show-{index + 1}.json" }
+
+type Event = nothing | file_changes | file_vanishes | disk_becomes(Broken)
 
 // Something happens. Then a key that isn't an answer is pressed, and then one that is.
 data Turn { event: Event, stray_key: u8, answer: u8 }
@@ -88,6 +153,16 @@ fn take_turn(editor: HostProcess, edit model: Saving, turn: Turn) {
       _ = main_host().edit_disk(disk => disk.files.swap_remove("show.json"))
       model.file = none
     }
+    :disk_becomes(broken) => {
+      denied: List<Text> = match broken {
+        :nothing => []
+        :own_file => ["show.json"]
+        :every_file => ["show.json", copy_name(model.copies.size)]
+      }
+
+      main_host().edit_disk(disk => { disk.denied = denied })
+      model.broken = broken
+    }
   }
 
   answers = model.question.keys.char_list()
@@ -101,9 +176,19 @@ fn take_turn(editor: HostProcess, edit model: Saving, turn: Turn) {
   model.press(answer)
 }
 
-fn expect_same(editor: HostProcess, model: Saving) {
+fn expect_same(editor: HostProcess, model: Saving, has_just_copied: Bool) {
   screen = press(editor, "")
   expect level_in("show.json") == model.file
+  for index, level in model.copies { expect level_in(copy_name(index)) == level }
+  expect files_on_disk().count(name => name != "show.json") == model.copies.size
+
+  // A copy is named as the editor ends only if that copy is what let it quit.
+  ended_with_copy = model.has_quit and has_just_copied
+  expect editor.terminal_output().contains("your unsaved changes are in") == ended_with_copy
+  if has_just_copied {
+    expect editor.terminal_output().contains(copy_name(model.copies.size - 1))
+  }
+
   if model.has_quit {
     expect editor.exit_code() == 0
   } else {
@@ -126,14 +211,16 @@ test "the editor saves, asks and quits just when a model does" (attempts: [Attem
       }
 
       for turn in attempt.turns {
+        earlier_copies = model.copies.size
         take_turn(editor, edit model, turn)
-        expect_same(editor, model)
+        expect_same(editor, model, has_just_copied: model.copies.size > earlier_copies)
         if model.has_quit or model.question is :sheet { break }
       }
 
       if model.has_quit {
+        main_host().edit_disk(disk => disk.denied.clear())
         write_file("show.json", show_at(1))
-        (editor, model) = (open("show.json"), Saving.open(1))
+        (editor, model) = (open("show.json"), Saving { ..Saving.open(1), copies: model.copies })
       }
     }
   })

@@ -2,7 +2,7 @@
 import io
 import extra/term_ui as ui
 import extra/tui { Run, Style }
-import ./app { AfterSave, App, Field }
+import ./app { AfterSave, App, FailedSave, Field }
 import ./drawing { muted, strong }
 import ./playback { Playback }
 import ./preview
@@ -12,6 +12,7 @@ import ./show_file
 const page_rows = 10
 const nudge = 5
 const frame_time = 33ms
+const problem_style = Style { color: :red, bold: true }
 
 const help = """
   arrows, h j k l  Move. PgUp, PgDn, Home, End, g and G jump
@@ -58,6 +59,7 @@ pub fn screen(edit app: App, path: Path) {
     :reading_help => help_dialog(edit app)
     :confirming_quit => quit_dialog(edit app, path)
     :confirming_overwrite(after_save) => overwrite_dialog(edit app, path, after_save)
+    :offering_copy(failure) => copy_dialog(edit app, failure)
   }
 }
 
@@ -176,6 +178,11 @@ fn save(edit app: App, path: Path, after_save: AfterSave, overwrites: Bool = fal
     == (after_save is :quit and (show_file.save returned _ or show_file.overwrite returned _))
   claim not ui.quit called or app.show == app.baseline
   claim if app.mode is :confirming_overwrite(asked) { asked == after_save }
+  claim if app.mode is :offering_copy(failure) { failure.after_save == after_save }
+
+  // A save that fails is never a dead end.
+  claim (app.mode is :offering_copy(_))
+    == (show_file.save failed io.Error(_) or show_file.overwrite failed _)
 
   app.mode = :browsing
   {
@@ -190,7 +197,32 @@ fn save(edit app: App, path: Path, after_save: AfterSave, overwrites: Bool = fal
   } catch e {
     match e {
       show_file.ChangedElsewhere(_) => app.mode = :confirming_overwrite(after_save)
-      io.Error(reason) => app.notice = :problem("Not saved: {reason}")
+      io.Error(reason) => app.mode = :offering_copy(FailedSave { after_save, reason: "{reason}" })
+    }
+  }
+}
+
+fn keep_copy(edit app: App, failure: FailedSave) {
+  // A copy doesn't count as a save.
+  claim app.show == old app.show and app.baseline == old app.baseline
+
+  // It quits just when it was asked to and a copy has been written, and main is told where that is.
+  claim (ui.quit called) == (failure.after_save is :quit and show_file.save_rescue_copy returned _)
+  claim not ui.quit called or any show_file.save_rescue_copy(show) returned copy_path {
+    show == app.show.value and identical(app.parting_copy, some(copy_path))
+  }
+
+  copy_path = show_file.save_rescue_copy(app.show.value) catch e {
+    app.mode = :offering_copy(FailedSave { ..failure, copy_reason: "{e}" })
+    return
+  }
+
+  app.mode = :browsing
+  match failure.after_save {
+    :keep_editing => app.notice = :info("A copy is in {copy_path.display()}")
+    :quit => {
+      app.parting_copy = copy_path
+      ui.quit()
     }
   }
 }
@@ -222,6 +254,23 @@ fn overwrite_dialog(edit app: App, path: Path, after_save: AfterSave) {
   ui.dialog("overwrite", "Something else has changed the file", () => {
     hints([("o", "overwrite it"), ("Esc", "go back")])
     if is_typed('o') { save(edit app, path, after_save, overwrites: true) }
+    if ui.is_pressed(:escape) { app.mode = :browsing }
+  })
+}
+
+fn copy_dialog(edit app: App, failure: FailedSave) {
+  ui.dialog("copy", "Not saved", width: :fixed(76), gap: 1, () => {
+    ui.column(padding: (1, 0), () => {
+      ui.text(failure.reason, problem_style)
+      if failure.copy_reason is some(reason) {
+        ui.label("The copy failed too:")
+        ui.text(reason, problem_style)
+      }
+    })
+
+    action = if failure.after_save is :quit { "keep a copy and quit" } else { "keep a copy" }
+    hints([("c", action), ("Esc", "go back")])
+    if is_typed('c') { keep_copy(edit app, failure) }
     if ui.is_pressed(:escape) { app.mode = :browsing }
   })
 }
@@ -276,7 +325,7 @@ fn hints(keys: [(Str, Str)]) {
 
 fn status_line(app: App) {
   ui.row(gap: 1, padding: (1, 0), () => match app.notice {
-    some(:problem(message)) => ui.text(message, Style { color: :red, bold: true }, width: :fill)
+    some(:problem(message)) => ui.text(message, problem_style, width: :fill)
     some(:info(message)) => ui.label(message, Style { color: :green })
     none if app.mode is :previewing(_) => ui.label("")
     none => {

@@ -124,6 +124,27 @@ test "Ctrl-C after a failed save keeps the changes, as it does anywhere" with sc
   })
 }
 
+test "the reason, the answers and the copy's name can be read, however long the paths"
+    with scenarios {
+  folder = each("w", "月").repeat(each(1, 20, 30, 40, 50, 60, 80))
+    + "/"
+    + "a long way/".repeat(each(0, 150))
+  scenarios.run(main.main, autostart: false, settings: ["HOME=/home/{folder}sam"], () => {
+    editor = open("'{folder}hamlet.json'")
+    main_host().edit_disk(disk => { disk.denied = ["unsaved-show-1.json", "/home"] })
+    offer = press(editor, "fs")
+    expect offer.contains("no such file or folder") and offer.contains("c keep a copy  Esc go back")
+
+    again = press(editor, "c")
+    expect again.contains("no such file or folder") and again.contains("access is denied")
+    expect again.contains("c keep a copy  Esc go back")
+
+    main_host().edit_disk(disk => { disk.denied = ["unsaved-show-1.json"] })
+    sheet = press(editor, "c")
+    expect is_unsaved_sheet(sheet) and sheet.contains("sam/unsaved-shows/unsaved-show-1.json")
+  })
+}
+
 fn show_at(level: Int) -> Text {
   `{"channels":["Sun"],"cues":[{"number":"1","levels":[#]}]}`.replace("#", "{level}")
 }

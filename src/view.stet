@@ -1,5 +1,6 @@
 // What the screen shows, and what each key does.
 import io
+import unicode
 import extra/term_ui as ui
 import extra/tui { Run, Style }
 import ./app { AfterSave, App, FailedSave, Field }
@@ -219,7 +220,7 @@ fn keep_copy(edit app: App, failure: FailedSave) {
 
   app.mode = :browsing
   match failure.after_save {
-    :keep_editing => app.notice = :info("A copy is in {copy_path.display()}")
+    :keep_editing => app.notice = :info("A copy is in {tail_of(copy_path.display())}")
     :quit => {
       app.parting_copy = copy_path
       ui.quit()
@@ -259,12 +260,12 @@ fn overwrite_dialog(edit app: App, path: Path, after_save: AfterSave) {
 }
 
 fn copy_dialog(edit app: App, failure: FailedSave) {
-  ui.dialog("copy", "Not saved", width: :fixed(76), gap: 1, () => {
+  ui.dialog("copy", "Not saved", width: :fixed(72), gap: 1, () => {
     ui.column(padding: (1, 0), () => {
-      ui.text(failure.reason, problem_style)
+      ui.text(tail_of(failure.reason), problem_style)
       if failure.copy_reason is some(reason) {
         ui.label("The copy failed too:")
-        ui.text(reason, problem_style)
+        ui.text(tail_of(reason), problem_style)
       }
     })
 
@@ -274,6 +275,11 @@ fn copy_dialog(edit app: App, failure: FailedSave) {
     if ui.is_pressed(:escape) { app.mode = :browsing }
   })
 }
+
+// Shortens a text that has a path in it from the left, since what matters comes last: the reason
+// for a failure, or a copy's name. What's left fits in one line at 80 columns, beside a short
+// caption.
+fn tail_of(text: Str) -> Text { unicode.truncate_start(text, 64) }
 
 fn is_typed(letter: Char) -> Bool { ui.is_pressed(:char(letter)) }
 

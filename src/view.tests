@@ -555,7 +555,8 @@ test "every screen can be drawn at any size" (columns: u8, rows: u8) {
   set_time_limit(120s)
   var editor = after("")
   editor.session.resize((Int(columns), Int(rows)))
-  for keys in ["N月光 ☾\r", "G{end}5", "t", "?", "gp         {end}", "q"] {
+  Fs.free_bytes = 0
+  for keys in ["N月光 ☾\r", "G{end}5", "t", "?", "gp         {end}", "q", "s", "sc"] {
     _ = editor.press(escape + keys)
   }
 }

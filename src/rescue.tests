@@ -1,6 +1,8 @@
 // These tests run the real main on a simulated machine, where a signal can end it.
 import unix { SignalKind }
-import server/scenarios { HostProcess, becomes_true, read_file, set_disk_fault, start_command }
+import server/scenarios {
+  HostProcess, becomes_true, main_host, read_file, set_disk_fault, start_command,
+}
 import ./main
 import ./show { Show }
 import ./templates
@@ -36,6 +38,22 @@ table Stop  | signal: SignalKind | exit_code: Int {
   interrupt | :int               | 130
   quit      | :quit              | 131
   terminate | :term              | 143
+}
+
+test "a signal during the copy that I asked for doesn't lose the changes" with scenarios {
+  stop = each(Stop.all)
+  scenarios.run(main.main, autostart: false, () => {
+    editor = editor_with_a_new_cue()
+    main_host().edit_disk(disk => { disk.denied = ["sample-show.json"] })
+    set_disk_fault(:slow(400ms))
+    editor.type_text(each("sc", "qyc"))
+    scenarios.wait(each(100ms, 500ms))
+    editor.signal(stop.signal)
+    expect editor.wait_for_exit(5s) == stop.exit_code
+    (_, some(reported)) =
+      editor.terminal_output().cut_text("changes are in ./") else panic("no copy was named")
+    expect_new_cue_in(reported.trim())
+  })
 }
 
 type Pause = Int where 1 <= it <= 500

@@ -239,6 +239,12 @@ test "a save that fails says so, and doesn't quit" {
   expect editor.app.has_unsaved_changes() and not editor.session.has_quit()
 }
 
+test "no reason for a failed save is too long to be shown whole" {
+  reason = each(system.FsError.all)
+  message = "{io.Error { path: "long/".repeat(30) + "show.json", reason }}"
+  expect tail_of(message).ends_with(message.cut_text("show.json").1 else panic("it has the path"))
+}
+
 test "one editor doesn't save over another's work without asking" {
   var first = after("z"), second = after("i")
   _ = first.press("s")

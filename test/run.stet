@@ -2,22 +2,15 @@
 import exec
 import file_details
 import io
-import net
 import settings
 import tasks
 import extra/tui
 
-// Plays the program's output on `screen`, which is a terminal emulator, until that shows `text`.
-fn wait_for(terminal: net.Conn, edit screen: tui.Pane, text: Str) {
-  while not screen.frame(0).text().contains(text) {
-    output = tasks.limit_waits(10s, () => terminal.next()) catch _ { none }
-    _ = screen.push(output else panic("it didn't show {text}, but {screen.frame(0).text()}"))
-  }
-}
+// `screen` is a terminal emulator, on which the program's output is played.
+type Editor { child: exec.Child, screen: tui.Pane }
 
-// Runs the program on a file, in the folder work. Each step is some keys, and what the screen
-// should then show.
-fn session(file: Str, steps: [(Str, Str)]) {
+// Runs the program on a file, in the folder work.
+fn Editor.start(file: Str) -> Editor {
   program = settings.program("PROGRAM") else panic("PROGRAM isn't set")
   options = exec.Start {
     input: :terminal,
@@ -30,18 +23,35 @@ fn session(file: Str, steps: [(Str, Str)]) {
 
   :started(child) =
     exec.start("{program} {exec.any_argument(file)}", options) else panic("it didn't start")
-  terminal = Exec.stream(child, :input) else panic("it has no terminal")
-  var screen = tui.Pane.new(80, 24, 0)
-  wait_for(terminal, edit screen, "CARRY FORWARD")
-  for (keys, expected) in steps {
-    terminal.add(keys.bytes)
-    wait_for(terminal, edit screen, expected)
+  var editor = Editor { child, screen: tui.Pane.new(80, 24, 0) }
+  editor.press("", "CARRY FORWARD")
+  editor
+}
+
+// Types the keys, and waits until the screen shows `text`.
+fn Editor.press(edit self, keys: Str, text: Str) {
+  terminal = Exec.stream(@child, :input) else panic("it has no terminal")
+  terminal.add(keys.bytes)
+  while not @screen.frame(0).text().contains(text) {
+    output = tasks.limit_waits(10s, () => terminal.next()) catch _ { none }
+    _ = @screen.push(output else panic("it didn't show {text}, but {@screen.frame(0).text()}"))
   }
+}
+
+fn Editor.quit(edit self) {
+  terminal = Exec.stream(@child, :input) else panic("it has no terminal")
 
   // Read to the end, since it can't end while the terminal's buffer is full.
   terminal.add("q".bytes)
   while tasks.limit_waits(10s, () => terminal.next()) is not none {}
-  if not exec.wait_for_end(child) is :exited(0) { panic("it didn't end cleanly") }
+  if not exec.wait_for_end(@child) is :exited(0) { panic("it didn't end cleanly") }
+}
+
+// Each step is some keys, and what the screen should then show.
+fn session(file: Str, steps: [(Str, Str)]) {
+  var editor = Editor.start(file)
+  for (keys, expected) in steps { editor.press(keys, expected) }
+  editor.quit()
 }
 
 // A thousand cues for 512 channels, whose levels all carry from the first cue.
@@ -77,6 +87,19 @@ fn check_links() {
   }
 }
 
+// Those limits also have to allow a copy, and a show whose folder is made while the editor runs.
+fn check_missing_folder() {
+  var editor = Editor.start("shwos/hamlet.json")
+  editor.press("fs", "no such file or folder")
+  editor.press("c", "unsaved-show-1.json")
+  io.make_folders("work/shwos")
+  editor.press("s", "Saved.")
+  editor.quit()
+  if io.read("work/unsaved-show-1.json") != io.read("work/shwos/hamlet.json") {
+    panic("the copy isn't the show")
+  }
+}
+
 fn main() {
   io.make_folders("work")
   session("show.json", [
@@ -87,6 +110,7 @@ fn main() {
   ])
   session("show.json", [("j", "Channel 1 at 0, set in this cue")])
   check_links()
+  check_missing_folder()
 
   io.save("work/show.json", large_show())
   session("show.json", [
@@ -95,4 +119,12 @@ fn main() {
     ("as", "Saved."),
     ("p ", "End of the show"),
   ])
+
+  var editor = Editor.start("show.json")
+  io.remove("work/show.json")
+  io.make_folders("work/show.json")
+  editor.press("s", "it's a folder")
+  editor.press("c", "unsaved-show-2.json")
+  editor.quit()
+  session("unsaved-show-2.json", [("G", "at 42, carried from cue 2")])
 }

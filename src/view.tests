@@ -239,6 +239,14 @@ test "a save that fails says so, and doesn't quit" {
   expect editor.app.has_unsaved_changes() and not editor.session.has_quit()
 }
 
+test "undo doesn't make the show count as saved if a failed save reached the file" {
+  var editor = after("sz")
+  Fs.syncs_before_failure = 1  // The disk fails just after the new file has taken its place.
+  expect editor.press("s").contains("Not saved")
+  expect show_file.load("show.json") == editor.app.show.value
+  expect editor.press("{escape}u").contains("unsaved")
+}
+
 test "no reason for a failed save is too long to be shown whole" {
   reason = each(system.FsError.all)
   message = "{io.Error { path: "long/".repeat(30) + "show.json", reason }}"

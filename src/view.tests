@@ -247,6 +247,32 @@ test "undo doesn't make the show count as saved if a failed save reached the fil
   expect editor.press("{escape}u").contains("unsaved")
 }
 
+test "whichever call to the disk fails, a show that counts as saved is what the editor last wrote" {
+  var editor = after("sz")
+  answers = each("", "o")
+  if answers == "o" { show_file.overwrite("show.json", templates.blank()) }
+  earlier = show_file.load("show.json")
+
+  Fs.failing_calls = [each(0..40)]
+  _ = editor.press(each("s", "qy") + answers)
+  Fs.failing_calls = []
+  found = show_file.load("show.json")
+  if editor.session.has_quit() {
+    expect found == editor.app.show.value
+    return
+  }
+
+  // If nothing was written, undo goes back to the show as it was last saved.
+  undo = each("", "u")
+  if not editor.press(escape + undo).contains("unsaved") {
+    expect found == editor.app.show.value or (undo == "u" and found == earlier)
+  }
+
+  // A save that goes through settles it.
+  expect not editor.press("so").contains("unsaved")
+  expect show_file.load("show.json") == editor.app.show.value
+}
+
 test "no reason for a failed save is too long to be shown whole" {
   reason = each(system.FsError.all)
   message = "{io.Error { path: "long/".repeat(30) + "show.json", reason }}"

@@ -42,6 +42,8 @@ None.
 - After that copy, "save and quit" quits with exit code 0 and prints where the copy is. After `s`,
   the sheet says where it is, and `s` still goes to the show's own file.
 - If the copy fails too, the same question stays up with both reasons, so `c` tries again.
+- A disk that fails during a save may have replaced the file all the same. So the show then stays
+  marked unsaved until a save goes through, even if I undo my changes, and that save may ask first.
 - At 80 columns the reason, both answers and the copy's name can be read, however long the paths.
 
 ### Limits

@@ -64,11 +64,15 @@ pub type App {
   pub parting_copy: Path? = none,
   // The show as it was opened, or last saved.
   pub readonly baseline: Frozen<Show>,
+  // A save has failed, but may have replaced the file, so undo can't make the show count as saved.
+  pub readonly is_file_in_doubt: Bool = false,
   history: History<Version> = History.new(),
 }
   claim @cursor.is_in(@show.value)
 
-  claim every method except [mark_saved] { @baseline == old @baseline }
+  claim every method except [mark_saved] {
+    @baseline == old @baseline and (@is_file_in_doubt or not old @is_file_in_doubt)
+  }
 
   // Whatever changes the show is one step for undo, and nothing else is.
   claim every method except [undo, redo, restore] {
@@ -86,12 +90,16 @@ pub fn App.new(take show: Show) -> App {
   App { show: opened, baseline: opened }
 }
 
-pub fn App.has_unsaved_changes(self) -> Bool { @show != @baseline }
+pub fn App.has_unsaved_changes(self) -> Bool { @show != @baseline or @is_file_in_doubt }
 
 pub fn App.mark_saved(edit self) {
   @baseline = @show
+  @is_file_in_doubt = false
   @notice = :info("Saved.")
 }
+
+// If nothing was unsaved, the file has the same show whether or not the save reached it.
+pub fn App.doubt_file(edit self) { @is_file_in_doubt = @has_unsaved_changes() }
 
 // The cursor stops at the edges of the sheet.
 pub fn App.move_by(edit self, rows: Int, channels: Int) {

@@ -156,7 +156,7 @@ fn preview_keys(edit app: App, next: Size) {
 }
 
 fn quit(edit app: App) {
-  claim (ui.quit called) == (app.show == app.baseline)
+  claim (ui.quit called) == (app.show == app.baseline and not app.is_file_in_doubt)
 
   if app.has_unsaved_changes() { app.mode = :confirming_quit } else { ui.quit() }
 }
@@ -166,7 +166,8 @@ fn save(edit app: App, path: Path, after_save: AfterSave, overwrites: Bool = fal
   claim if not overwrites { show_file.overwrite never called }
 
   // The show counts as saved only once it has been written to its own file.
-  claim app.baseline == old app.baseline
+  claim (app.baseline == old app.baseline
+      and (app.is_file_in_doubt or not old app.is_file_in_doubt))
     or any show_file.save(to, show, _) returned _ {
       identical(to, path) and show == app.baseline.value
     }
@@ -177,7 +178,7 @@ fn save(edit app: App, path: Path, after_save: AfterSave, overwrites: Bool = fal
   // It quits just when it was asked to and the show has been written. A question passes that on.
   claim (ui.quit called)
     == (after_save is :quit and (show_file.save returned _ or show_file.overwrite returned _))
-  claim not ui.quit called or app.show == app.baseline
+  claim not ui.quit called or not app.has_unsaved_changes()
   claim if app.mode is :confirming_overwrite(asked) { asked == after_save }
   claim if app.mode is :offering_copy(failure) { failure.after_save == after_save }
 
@@ -198,7 +199,11 @@ fn save(edit app: App, path: Path, after_save: AfterSave, overwrites: Bool = fal
   } catch e {
     match e {
       show_file.ChangedElsewhere(_) => app.mode = :confirming_overwrite(after_save)
-      io.Error(reason) => app.mode = :offering_copy(FailedSave { after_save, reason: "{reason}" })
+      io.Error(problem) => {
+        // That's how a failing disk is reported, which may be after the file has been replaced.
+        if problem.reason is :other { app.doubt_file() }
+        app.mode = :offering_copy(FailedSave { after_save, reason: "{problem}" })
+      }
     }
   }
 }
@@ -206,6 +211,7 @@ fn save(edit app: App, path: Path, after_save: AfterSave, overwrites: Bool = fal
 fn keep_copy(edit app: App, failure: FailedSave) {
   // A copy doesn't count as a save.
   claim app.show == old app.show and app.baseline == old app.baseline
+  claim app.is_file_in_doubt == old app.is_file_in_doubt
 
   // It quits just when it was asked to and a copy has been written, and main is told where that is.
   claim (ui.quit called) == (failure.after_save is :quit and show_file.save_rescue_copy returned _)
@@ -241,7 +247,7 @@ fn help_dialog(edit app: App) {
 
 fn quit_dialog(edit app: App, path: Path) {
   // Unsaved changes are dropped only if the answer is n.
-  claim not ui.quit called or app.show == app.baseline or is_typed('n') returned true
+  claim not ui.quit called or not app.has_unsaved_changes() or is_typed('n') returned true
 
   ui.dialog("quit", "Save your changes?", () => {
     hints([("y", "save and quit"), ("n", "discard them"), ("Esc", "go back")])

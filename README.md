@@ -55,6 +55,10 @@ A show is JSON, like [src/sample.json](src/sample.json). Each cue has a level fo
 `unsaved-show-N.json` in the working folder, which opens like any other show. If it can't be written
 there, it goes in `~/unsaved-shows`.
 
+If a save fails, the editor says why. Press `c` to keep such a copy, or Esc to go back. A copy isn't
+a save, so after `s` the show is still marked unsaved, and `s` still goes to its own file. If you
+were quitting, the editor quits once the copy is written, and prints where it is.
+
 ## What's proved
 
 Each proof is about a call that returns, so none of them rules out a panic.
@@ -87,9 +91,13 @@ Each proof is about a call that returns, so none of them rules out a panic.
   says. The cursor is always on the sheet.
 - Each change to the show is one step for undo. Undo and redo bring back the show and the cursor,
   one step at a time.
-- The editor's own ways to quit drop unsaved changes only after the answer `n`. A show counts as
-  saved only after the call that writes it has succeeded. A save skips its check for another
-  program's changes only after the answer `o`. Nothing but a save or the rescue copy writes a file.
+- The editor's own ways to quit leave unsaved changes unwritten only after the answer `n`.
+- Only a save to the show's own file marks it as saved, once the call that writes it has succeeded.
+  A copy doesn't. A save skips its check for another program's changes only after the answer `o`.
+- A save or a copy that's told to quit afterward does so just when it has been written, and one
+  that isn't never does. A save that the disk refuses always offers a copy.
+- A copy is written only by the call that refuses to replace a file. Nothing but a save or a copy
+  writes a file.
 
 ## What's only tested
 
@@ -101,6 +109,10 @@ Each proof is about a call that returns, so none of them rules out a panic.
   is cut short without an ellipsis. The status line, the list of running cues and scrolling the
   preview have only examples.
 - Choosing and comparing cue numbers. The cues are proved to stay in order, but by that comparison.
+- Which answers lead to a quit, that Esc calls it off, the exit code, and what's said about a failed
+  save or a copy. Generated answers, outside changes and refused writes are compared with a model,
+  in [src/saving.tests](src/saving.tests). Long paths have only examples.
+- Noticing that a failed save may have replaced the file, so that the show stays marked unsaved.
 - The disk: what a save writes, noticing that something else has changed the file, crashes, several
   editors at once, links, and the rescue copy after Ctrl-C or a closed terminal, even if more
   signals follow or a call to the disk fails.

@@ -28,6 +28,14 @@ pub fn overwrite(path: Path, show: Show) { io.save(path, show.to_json()) }
 
 // Saves a copy in the working folder, or in ~/unsaved-shows if that fails, and returns its path.
 pub fn save_rescue_copy(show: Show) -> Path {
+  // It never replaces a file, and the path that it returns is one that the show was written to.
+  claim never uses files except [io.save_new, io.make_folders]
+  claim if succeeds {
+    any io.save_new(to, contents, _) returned _ {
+      identical(to, result) and contents == show.to_json().bytes
+    }
+  }
+
   save_numbered_copy(".", show) catch e {
     fallback = settings.path("HOME/unsaved-shows") else fail e
     io.make_folders(fallback)

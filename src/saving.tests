@@ -126,6 +126,7 @@ test "Ctrl-C after a failed save keeps the changes, as it does anywhere" with sc
 
 test "the reason, the answers and the copy's name can be read, however long the paths"
     with scenarios {
+  run_as_written()  // The shorter tests above run this code with damaged inputs.
   folder = each("w", "月").repeat(each(1, 20, 30, 40, 50, 60, 80))
     + "/"
     + "a long way/".repeat(each(0, 150))

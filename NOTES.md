@@ -9,11 +9,15 @@ None.
 3. Inserting a cue changes no look, and no other cue's number.
 4. A cue takes over only the channels that it sets. Other fades finish on their own time.
 5. A fade starts from wherever its channel is at that instant, and lands on its level on time.
-6. The preview ends up at the look that the sheet shows, however fast I fire the cues.
+6. The preview ends up at the look that the sheet shows, however fast I fire the cues, and whatever
+   their waits and follows.
 7. The show that I save is the show that I get back, and my changes aren't dropped unless I say so.
 8. The editor never quits with my changes unwritten unless I chose to discard them. After Ctrl-C or
    a signal it keeps them if it can.
 9. The show counts as saved only when its own file holds it. A copy doesn't count.
+10. Once a cue has taken a channel, no earlier cue takes it back.
+11. A cue that a follow fires plays just as if I'd pressed Space at that instant. No cue is fired
+    twice or skipped.
 
 ## Other rules
 - The stage is dark before the first cue.
@@ -23,8 +27,8 @@ None.
 - Cue-only covers making a level blank and deleting a cue, so neither one changes a later look.
 - A new cue always begins blank, so a cue-only change to the last cue carries into a cue that's
   added after it.
-- A cue has one fade time, from 0 to 86,400 seconds in hundredths. A new cue's is 3 seconds.
-- A cue that sets a channel takes it over, even if the channel was already heading for that level.
+- A cue that sets a channel takes it over as it begins, even if the channel was already heading for
+  that level, unless a later cue has taken it.
 - A new cue takes the next whole number if that's free, and otherwise a point number, such as 2.5.
 - A new show has 12 channels and one cue. Its only cue can't be deleted, and nor can a channel.
 - The preview starts with the look of the cue above the cursor, and never changes the show.
@@ -45,6 +49,27 @@ None.
 - A disk that fails during a save may have replaced the file all the same. So the show then stays
   marked unsaved until a save goes through, even if I undo my changes, and that save may ask first.
 - At 80 columns the reason, both answers and the copy's name can be read, however long the paths.
+
+### Times
+- A cue has an up time, a down time, a wait and perhaps a follow. Each is from 0 to 86,400 seconds
+  in hundredths. A new cue has 3 seconds up and down, no wait and no follow.
+- Minutes and seconds have two whole digits of seconds, below 60, and no sign or `s`. There are no
+  spaces inside an answer, and `off` is in lower case. An empty answer changes nothing.
+- A change of time is one step for undo, and touches only that cue, even in cue-only mode.
+- A fired cue takes no channel until its wait is over, but the next cue stands by at once. Cues that
+  begin at the same instant do so in the sheet's order.
+- A channel takes the down time if its new level is below where it is as the cue begins, to 0.01%.
+  Otherwise it takes the up time, even if it has nowhere to go.
+- A follow counts from when its cue is fired, and keeps exact time however late the screen is drawn.
+  It stays with its cue, and fires whichever cue is next. The last cue's does nothing.
+- Space during the countdown takes the follow's place. From the instant that the follow is due, its
+  cue has been fired, so Space fires the one after.
+- `b`, `g` and leaving the preview call off every wait and follow. After `b`, `g` or `p`, nothing
+  fires until Space.
+- A fading cue is listed until the last channel that it still has lands. Waiting cues share that
+  list, which has the latest cues first, and counts those that don't fit.
+- The sheet has a column for waits, or for follows, only if some cue has one. Times take room from
+  the channels until one is left. After that, a row whose times don't all fit ends in an ellipsis.
 
 ### Limits
 - Cues can't be renumbered. A run of cues inserted between two others gains a digit for every four,

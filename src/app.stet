@@ -2,7 +2,8 @@
 // or the disk.
 import ./history { History }
 import ./playback { Milliseconds, Playback }
-import ./show { FadeTime, Level, Reach, Seconds, Show, seconds_text }
+import ./show { Level, Reach, Show }
+import ./timing { parse_time, seconds_text }
 
 pub data Cursor { row: Size = 0, channel: Size = 0 }
 
@@ -210,8 +211,8 @@ pub fn App.finish_entry(edit self, field: Field) {
   typed: Text = @draft.trim()
   match field {
     :fade => if not typed.is_empty() {
-      fade = parse_fade(typed) else {
-        @notice = :problem("A fade time is from 0 to 86400 seconds, such as 3, 2.5 or 0.25.")
+      fade = parse_time(typed) else {
+        @notice = :problem("A fade time is from 0 to 86400 seconds, such as 3, 2.5 or 1:30.")
         return
       }
 
@@ -223,8 +224,6 @@ pub fn App.finish_entry(edit self, field: Field) {
 
   @mode = :browsing
 }
-
-fn parse_fade(text: Str) -> FadeTime? { FadeTime.of(try Seconds.read(text.trim_suffix("s"))) }
 
 // Inserts a blank cue at this row, and moves to it.
 pub fn App.insert_cue(edit self, row: Size) {

@@ -1,7 +1,7 @@
-import ./show { FadeTime }
+import ./timing { CueTime }
 
 // Each cue is its fade time, and its levels for two channels.
-fn show_of(cues: [(FadeTime, Level?, Level?)]) -> Show {
+fn show_of(cues: [(CueTime, Level?, Level?)]) -> Show {
   var show = Show.new(["Sun", "Lamp"])
   for row, (fade, sun, lamp) in cues {
     if row > 0 { show.insert_cue(row) }
@@ -82,8 +82,8 @@ fn modeled_level(fired: [(Int, Int, Level?)], now: Int) -> F64 {
 }
 
 test "overlapping fades match a model" (cues: List<(ShortTime, ShortTime, Level?, Level?)>) {
-  var rows = List<(FadeTime, Level?, Level?)>()
-  for (_, fade, sun, lamp) in cues { rows.push((FadeTime.units(fade * 100), sun, lamp)) }
+  var rows = List<(CueTime, Level?, Level?)>()
+  for (_, fade, sun, lamp) in cues { rows.push((CueTime.units(fade * 100), sun, lamp)) }
   show = show_of(rows)
   var playback = Playback.new(show, 0), fired = List<(Int, Int, Level?)>(), now = 0
   for (pause, fade, _, lamp) in cues {

@@ -2,7 +2,8 @@
 import extra/tui { Color, Frame, Style }
 import ./drawing { align_center, align_left, muted, plain, put_line, strong }
 import ./playback { Fade, Milliseconds, Playback, RunningCue, steps_per_percent }
-import ./show { Show, seconds_text }
+import ./show { Show }
+import ./timing { seconds_text }
 
 // A moving bar has the color of the cue that's moving it.
 const cue_colors: [Color; 5] = [:cyan, :magenta, :green, :red, :yellow]

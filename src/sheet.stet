@@ -2,7 +2,7 @@
 import extra/tui { Frame, Style }
 import ./app { App }
 import ./drawing { align_left, align_right, muted, plain, scrolled, strong }
-import ./show { seconds_text }
+import ./timing { seconds_text }
 
 // Only set levels are bold, so that they can be told apart without colors too.
 pub const set_style = Style { color: :yellow, bold: true }

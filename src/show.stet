@@ -1,19 +1,15 @@
 // A show's channels and cues, and the rules by which levels carry forward.
 import json { Json }
 import ./cue_number { CueNumber, precedes }
+import ./timing { CueTime }
 
 // A percentage of full brightness.
 pub type Level = Int where 0 <= it <= 100
 
-pub type Seconds = Decimal(2)
-pub type FadeTime = Seconds where 0 <= it <= 86_400
-
-pub fn seconds_text(time: FadeTime) -> Text { time.text().without_trailing_zeros() }
-
 pub data Cue {
   number: CueNumber,
   label: Text = "",
-  fade: FadeTime = 3,
+  fade: CueTime = 3,
   // There's one for each channel, which is none where the cue leaves that channel blank.
   levels: List<Level?>,
 }
@@ -221,7 +217,7 @@ pub fn Show.delete_cue(edit self, row: Size, reach: Reach) {
   @cues.remove(row)
 }
 
-pub fn Show.set_fade(edit self, row: Size, fade: FadeTime) {
+pub fn Show.set_fade(edit self, row: Size, fade: CueTime) {
   require row < @cues.size
   claim @differs_only_in(row, old self) and @looks_like(old self)
   claim @cues[row].value == Cue { ..(old @cues)[row].value, fade }

@@ -4,8 +4,9 @@ import extra/tui { Frame, Style }
 import ./app { Cursor }
 import ./model { Model, Preview, Sheet, Version }
 import ./screens
-import ./show { FadeTime, Level, Show }
+import ./show { Level, Show }
 import ./templates
+import ./timing { CueTime }
 
 with Fs, Disk, FileInfo, FileControl = FakeDisk.new()
 
@@ -165,7 +166,8 @@ test "a level that cue-only gave to the next cue stays, until undo or x takes it
 }
 
 test "t sets a fade time" {
-  (typed, expected) = each(("2.5", "2.5"), ("0", "0"), (".25", "0.25"), ("90s", "90"), ("", "3"))
+  (typed, expected) =
+    each(("2.5", "2.5"), ("0", "0"), (".25", "0.25"), ("90s", "90"), ("1:30", "90"), ("", "3"))
   editor = after("t{typed}\r")
   expect editor.app.value_of(:fade) == expected and editor.app.mode is :browsing
 }
@@ -607,7 +609,7 @@ type Places = Int where 1 <= it <= 140
 test "no number is cut short unmarked, whatever the width and the names" (
   columns: Columns,
   places: Places,
-  fade: FadeTime,
+  fade: CueTime,
   words: (Text, Text),
 ) {
   set_time_limit(120s)

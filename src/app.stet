@@ -3,7 +3,6 @@
 import ./history { History }
 import ./playback { Milliseconds, Playback }
 import ./show { Level, Reach, Show }
-import ./timing { parse_time, seconds_text }
 
 pub data Cursor { row: Size = 0, channel: Size = 0 }
 
@@ -11,7 +10,7 @@ pub data Cursor { row: Size = 0, channel: Size = 0 }
 pub type Notice = info(Text) | problem(Text)
 
 pub table Field | prompt: Str {
-  fade          | "Fade time in seconds:"
+  fade          | "Fade time, or up/down:"
   label         | "Cue label:"
   channel_name  | "Channel name:"
 }
@@ -192,7 +191,7 @@ fn parse_level(digits: Str) -> Level? { Level.of(try digits.to_int()) }
 
 pub fn App.value_of(self, field: Field) -> Text {
   match field {
-    :fade => seconds_text(@show.cues[@cursor.row].fade)
+    :fade => @show.cues[@cursor.row].timing.fade_text()
     :label => @show.cues[@cursor.row].label
     :channel_name => @show.channels[@cursor.channel]
   }
@@ -211,12 +210,12 @@ pub fn App.finish_entry(edit self, field: Field) {
   typed: Text = @draft.trim()
   match field {
     :fade => if not typed.is_empty() {
-      fade = parse_time(typed) else {
-        @notice = :problem("A fade time is from 0 to 86400 seconds, such as 3, 2.5 or 1:30.")
+      timing = @show.cues[cursor.row].timing.with_fade(typed) else {
+        @notice = :problem("A fade time is from 0 to 86400 seconds, such as 2.5, 1:30 or 4/10.")
         return
       }
 
-      @change(show => show.set_fade(cursor.row, fade))
+      @change(show => show.set_timing(cursor.row, timing))
     }
     :label => @change(show => show.set_label(cursor.row, typed))
     :channel_name => @change(show => show.rename_channel(cursor.channel, typed))

@@ -1,15 +1,23 @@
 // A plain model of the editor, written from SPEC.md and NOTES.md, for view.tests to compare it
 // with. It calls none of the editor's rules, so that one slip can't change both.
 import ./show { Show }
+import ./timing { CueTime }
 
-pub data Cue { number: Text, label: Text, fade_ms: Int, levels: List<Int?> }
+// These are in ms.
+pub data Times { up: Int = 3000, down: Int = 3000 }
+
+pub data Cue { number: Text, label: Text, times: Times, levels: List<Int?> }
 pub data Sheet { channels: List<Text>, cues: List<Cue> }
+
+fn ms_in(time: CueTime) -> Int {
+  (time * 1000).text().without_trailing_zeros().to_int() else panic("it's whole")
+}
 
 pub fn Sheet.of(show: Show) -> Sheet {
   cues = show.cues.map(cue => Cue {
     number: cue.number,
     label: cue.label,
-    fade_ms: (cue.fade * 1000).text().without_trailing_zeros().to_int() else panic("it's whole"),
+    times: Times { up: ms_in(cue.timing.up), down: ms_in(cue.timing.down) },
     levels: cue.levels.map(entry => entry.map(level => Int(level))),
   })
 
@@ -88,7 +96,7 @@ pub fn Model.insert_cue(edit self, row: Int, number: Str) {
   blank: Int? = none
   @change((edit sheet, _, _) => {
     levels = List.filled(sheet.channels.size, blank)
-    sheet.cues.insert(row, Cue { number, label: "", fade_ms: 3000, levels })
+    sheet.cues.insert(row, Cue { number, label: "", times: Times {}, levels })
   })
 
   @now.row = row
@@ -119,16 +127,18 @@ pub data Preview { first: Int, fired: List<Int> = [] }
 
 pub fn Preview.next(self) -> Int { @first + @fired.size }
 
-// Returns a channel's level, and the row of the cue that's moving it, if one is. It looks back for
-// the last cue that set the channel, and works out where the channel was then.
-pub fn Preview.channel_at(self, sheet: Sheet, channel: Int, now: Int) -> (F64, Int?) {
-  start = @fired.last() else return (F64(sheet.stage_after(@first)[channel]), none)
+// Returns a channel's level in hundredths, and the row of the cue that's moving it, if one is. It
+// looks back for the last cue that set the channel, and works out where the channel was then.
+pub fn Preview.channel_at(self, sheet: Sheet, channel: Int, now: Int) -> (Int, Int?) {
+  start = @fired.last() else return (sheet.stage_after(@first)[channel] * 100, none)
   earlier = Preview { first: @first, fired: @fired[..@fired.size - 1] }
   cue = sheet.cues[earlier.next()]
   level = cue.levels[channel] else return earlier.channel_at(sheet, channel, now)
-  if now >= start + cue.fade_ms { return (F64(level), none) }
   (from, _) = earlier.channel_at(sheet, channel, start)
-  (from + (F64(level) - from) * F64(now - start) / F64(cue.fade_ms), earlier.next())
+  rise = level * 100 - from
+  length = if rise < 0 { cue.times.down } else { cue.times.up }
+  if now >= start + length { return (level * 100, none) }
+  (from + rise * (now - start) / length, earlier.next())
 }
 
 // What each question shows, and the keys that answer it. The sheet counts as one too.

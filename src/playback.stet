@@ -1,8 +1,13 @@
 // Plays cues. Each channel follows a fade of its own, so a cue can take over some channels while
 // earlier cues go on moving the rest. The caller says what time it is.
 import ./show { Level, Show }
+import ./timing { CueTime }
 
 pub type Milliseconds = Size
+
+fn milliseconds(time: CueTime) -> Milliseconds {
+  time.units * 10  // The units are hundredths of a second.
+}
 
 // A level in finer steps, so that a slow fade moves smoothly.
 pub const steps_per_percent = 100
@@ -80,6 +85,8 @@ pub fn Playback.fire(edit self, show: Show, now: Milliseconds) {
 
   claim @next == old @next + 1 and @fades.size == old @fades.size
 
+  spec timing = show.cues[old @next].timing
+
   // The cue takes each channel that it sets from where that is now, and leaves the other fades be.
   claim every channel, fade in @fades {
     earlier = (old @fades)[channel]
@@ -87,7 +94,9 @@ pub fn Playback.fire(edit self, show: Show, now: Milliseconds) {
       fade.from == earlier.intensity(now)
         and fade.to == level
         and fade.start == now
-        and fade.length == show.cues[old @next].fade.units * 10
+        and fade.length
+          == 10
+            * (if level * steps_per_percent < fade.from { timing.down } else { timing.up }).units
         and fade.row == old @next
     } else {
       fade == earlier
@@ -95,23 +104,18 @@ pub fn Playback.fire(edit self, show: Show, now: Milliseconds) {
   }
 
   // No light jumps, unless the cue has a time of zero.
-  claim if show.cues[old @next].fade > 0 {
+  claim if timing.up > 0 and timing.down > 0 {
     every channel, fade in @fades { fade.intensity(now) == (old @fades)[channel].intensity(now) }
   }
 
   claim if (old self).follows(show) { @follows(show) }
 
   cue = show.cues[@next]
-  length = cue.fade.units * 10  // The units are hundredths of a second.
   for channel, entry in cue.levels {
     to = entry else continue
-    @fades[channel] = Fade {
-      from: @fades[channel].intensity(now),
-      to,
-      start: now,
-      length,
-      row: @next,
-    }
+    from = @fades[channel].intensity(now)
+    time = if to * steps_per_percent < from { cue.timing.down } else { cue.timing.up }
+    @fades[channel] = Fade { from, to, start: now, length: milliseconds(time), row: @next }
   }
 
   @next += 1
@@ -128,13 +132,16 @@ pub proof fn the_stage_ends_at_the_sheets_look(playback: Playback, show: Show, n
 
 pub data RunningCue { row: Size, elapsed: Milliseconds, length: Milliseconds, channels: Size }
 
-// Lists the cues that still have a channel fading, with the latest first.
+// Lists the cues that still have a channel fading, with the latest first. A cue's length is that of
+// the longest fade that it still has.
 pub fn Playback.running_cues(self, now: Milliseconds) -> List<RunningCue> {
   var by_row = Map<Size, RunningCue>()
   for fade in @fades {
     if fade.row is some(row) and fade.is_running(now) {
       first = RunningCue { row, elapsed: now - fade.start, length: fade.length, channels: 0 }
-      by_row.get_or_insert(row, first).channels += 1
+      edit cue = by_row.get_or_insert(row, first)
+      cue.length = max(cue.length, fade.length)
+      cue.channels += 1
     }
   }
 

@@ -1,11 +1,15 @@
-import ./timing { CueTime }
+import ./timing { CueTime, Timing }
 
 // Each cue is its fade time, and its levels for two channels.
 fn show_of(cues: [(CueTime, Level?, Level?)]) -> Show {
+  timed_show(cues.map(((fade, sun, lamp)) => (Timing { up: fade, down: fade }, sun, lamp)))
+}
+
+fn timed_show(cues: [(Timing, Level?, Level?)]) -> Show {
   var show = Show.new(["Sun", "Lamp"])
-  for row, (fade, sun, lamp) in cues {
+  for row, (timing, sun, lamp) in cues {
     if row > 0 { show.insert_cue(row) }
-    show.set_fade(row, fade)
+    show.set_timing(row, timing)
     show.set_level(row, 0, sun, :carry_forward)
     show.set_level(row, 1, lamp, :carry_forward)
   }
@@ -66,6 +70,21 @@ test "a time of zero snaps, even if the next cue is fired at the same instant" {
 test "playback can start partway through the show" {
   show = show_of([(5, 30, 60), (5, none, 10), (5, 100, 100)])
   expect Playback.new(show, 2).stage(0) == [3000, 1000]
+}
+
+test "a channel that's already at its level takes the up time" {
+  playback = fired_at(timed_show([(Timing { up: 2, down: 9 }, 0, none)]), [0])
+  expect playback.running_cues(0).map(cue => cue.length) == [2000]
+}
+
+test "a cue is listed until the last channel that it still has lands" {
+  show = timed_show([
+    (Timing { up: 0 }, 100, none),
+    (Timing { up: 2, down: 9 }, 0, 100),
+    (Timing { up: 0, down: 0 }, 50, none),
+  ])
+  expect fired_at(show, [0, 0]).running_cues(1000).map(cue => cue.length) == [9000]
+  expect fired_at(show, [0, 0, 1000]).running_cues(1000).map(cue => cue.length) == [2000]
 }
 
 type ShortTime = Int where 0 <= it <= 9

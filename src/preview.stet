@@ -3,7 +3,6 @@ import extra/tui { Color, Frame, Style }
 import ./drawing { align_center, align_left, muted, plain, put_line, strong }
 import ./playback { Fade, Milliseconds, Playback, RunningCue, steps_per_percent }
 import ./show { Show }
-import ./timing { seconds_text }
 
 // A moving bar has the color of the cue that's moving it.
 const cue_colors: [Color; 5] = [:cyan, :magenta, :green, :red, :yellow]
@@ -66,7 +65,7 @@ fn describe_position(show: Show, playback: Playback) -> Text {
   next = playback.next
   current: Text = if next == 0 { "Top of the show" } else { cue_title(show, next - 1) }
   cue = show.cues.get(next) else return "Now: {align_left(current, 28)} End of the show"
-  "Now: {align_left(current, 28)} Next: {cue_title(show, next)} ({seconds_text(cue.fade)}s)"
+  "Now: {align_left(current, 28)} Next: {cue_title(show, next)} ({cue.timing.fade_text()}s)"
 }
 
 // Draws a bar in the top `height` rows, to the nearest eighth of a row that's not below its level.

@@ -1,6 +1,6 @@
 // Reads a drawn screen as a user would, and compares it with the model.
 import extra/tui { Color, Frame, Run, Style }
-import ./model { Preview, Sheet, Version }
+import ./model { Preview, Sheet, Times, Version }
 
 data Cell { text: Text, color: Color?, is_selected: Bool }
 
@@ -12,6 +12,12 @@ fn cells_of(line: [Run]) -> List<Cell> {
 }
 
 fn number_in(text: Str) -> F64 { text.to_float() else panic("{text} isn't a number") }
+
+fn seconds(ms: Int) -> Text { "{F64(ms) / 1000.0}" }
+
+fn fade_words(times: Times) -> Text {
+  seconds(times.up) + if times.down == times.up { "s" } else { "/{seconds(times.down)}s" }
+}
 
 // Expects each cell that's in view to have the right level and color for the cue beside it and the
 // channel above it, and the cursor to be on one of them.
@@ -25,7 +31,7 @@ pub fn expect_sheet(frame: Frame, expected: Version) {
     number = side.first() else continue
     row = sheet.cues.find_where(cue => cue.number == number) else panic("there's no cue {number}")
     rows.push(row)
-    expect number_in(side[side.size - 1].trim_suffix("s")) == F64(sheet.cues[row].fade_ms) / 1000.0
+    expect side[side.size - 1] == fade_words(sheet.cues[row].times)
 
     (cells, look) = (cells_of(runs[y]), sheet.stage_after(row + 1))
     expect cells.size == channels.size
@@ -104,13 +110,13 @@ pub fn expect_preview(frame: Frame, sheet: Sheet, preview: Preview, now: Int) {
   bars = bars_of(frame)
   expect bars.size == sheet.channels.size
   for channel, bar in bars {
-    (level, mover) = preview.channel_at(sheet, channel, now)
+    (hundredths, mover) = preview.channel_at(sheet, channel, now)
+    level = F64(hundredths) / 100.0
     expect bar.name == sheet.channels[channel]
     expect bar.cue == if mover is some(row) { "Q{sheet.cues[row].number}" } else { "" }
 
-    // Each fade rounds by less than a hundredth. Then the number is rounded to the nearest whole
-    // one, and the height is rounded up.
-    slack = 0.01 * F64(preview.fired.size) + 1e-9
+    // The number is rounded to the nearest whole one, and the height is rounded up.
+    slack = 1e-9
     expect (bar.level - level).abs() <= 0.5 + slack
     expect -slack <= bar.height - level < bar.height_step + slack
   }

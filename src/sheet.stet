@@ -2,7 +2,6 @@
 import extra/tui { Frame, Style }
 import ./app { App }
 import ./drawing { align_left, align_right, muted, plain, scrolled, strong }
-import ./timing { seconds_text }
 
 // Only set levels are bold, so that they can be told apart without colors too.
 pub const set_style = Style { color: :yellow, bold: true }
@@ -87,7 +86,7 @@ fn draw_heading(edit frame: Frame, app: App, layout: Layout) {
 fn draw_cue(edit frame: Frame, app: App, layout: Layout, row: Size, y: Size) {
   cue = app.show.cues[row]
   is_selected = row == app.cursor.row
-  side = side_text(layout, cue.number, cue.label, "{seconds_text(cue.fade)}s")
+  side = side_text(layout, cue.number, cue.label, "{cue.timing.fade_text()}s")
   frame.put(0, y, side, if is_selected { selected_style } else { plain })
 
   for offset in 0..layout.channels {

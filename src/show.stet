@@ -1,7 +1,7 @@
 // A show's channels and cues, and the rules by which levels carry forward.
 import json { Json }
 import ./cue_number { CueNumber, precedes }
-import ./timing { CueTime }
+import ./timing { CueTime, Timing }
 
 // A percentage of full brightness.
 pub type Level = Int where 0 <= it <= 100
@@ -9,12 +9,12 @@ pub type Level = Int where 0 <= it <= 100
 pub data Cue {
   number: CueNumber,
   label: Text = "",
-  fade: CueTime = 3,
+  timing: Timing = Timing {},
   // There's one for each channel, which is none where the cue leaves that channel blank.
   levels: List<Level?>,
 }
 
-// Whether two cues have the same number, label and fade time.
+// Whether two cues have the same number, label and times.
 pub spec fn Cue.is_same_but_for_levels(self, other: Cue) -> Bool {
   self == Cue { ..other, levels: @levels }
 }
@@ -217,12 +217,12 @@ pub fn Show.delete_cue(edit self, row: Size, reach: Reach) {
   @cues.remove(row)
 }
 
-pub fn Show.set_fade(edit self, row: Size, fade: CueTime) {
+pub fn Show.set_timing(edit self, row: Size, timing: Timing) {
   require row < @cues.size
   claim @differs_only_in(row, old self) and @looks_like(old self)
-  claim @cues[row].value == Cue { ..(old @cues)[row].value, fade }
+  claim @cues[row].value == Cue { ..(old @cues)[row].value, timing }
 
-  @cues[row].edit_value(cue => cue.fade = fade)
+  @cues[row].edit_value(cue => cue.timing = timing)
 }
 
 pub fn Show.set_label(edit self, row: Size, label: Str) {
@@ -259,8 +259,33 @@ pub fn Show.add_channel(edit self) {
 }
 
 // What a file holds. It may have been edited by hand, so it's checked before it becomes a Show.
-data SavedShow { channels: List<Text>, cues: List<Cue> }
+data SavedShow { channels: List<Text>, cues: List<SavedCue> }
 SavedShow is Json { is_saved = true }
+
+// `fade` is the up time, and the down time too unless there's a `down`. What a cue doesn't use is
+// left out of the file.
+data SavedCue {
+  number: CueNumber,
+  label: Text = "",
+  fade: CueTime = 3,
+  down: CueTime? = none,
+  levels: List<Level?>,
+}
+
+fn Cue.to_saved(self) -> SavedCue {
+  SavedCue {
+    number: @number,
+    label: @label,
+    fade: @timing.up,
+    down: if @timing.down == @timing.up { none } else { @timing.down },
+    levels: @levels,
+  }
+}
+
+fn SavedCue.to_cue(self) -> Cue {
+  timing = Timing { up: @fade, down: @down else @fade }
+  Cue { number: @number, label: @label, timing, levels: @levels }
+}
 
 pub type Flaw = empty | wrong_level_count(CueNumber) | out_of_order(CueNumber)
 
@@ -275,7 +300,7 @@ pub Flaw is Shown {
 }
 
 pub fn Show.to_json(self) -> Text {
-  json.encode(SavedShow { channels: @channels, cues: @cues.map(cue => cue.value) }) + "\n"
+  json.encode(SavedShow { channels: @channels, cues: @cues.map(cue => cue.to_saved()) }) + "\n"
 }
 
 // An unknown field is refused, because the next save would drop it.
@@ -289,7 +314,7 @@ pub fn Show.from_json(contents: [u8]) -> Show {
     }
   }
 
-  Show { channels, cues: cues.map(cue => Frozen.of(cue)) }
+  Show { channels, cues: cues.map(cue => Frozen.of(cue.to_cue())) }
 }
 
 pub proof fn a_saved_show_reads_back(show: Show) {

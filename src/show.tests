@@ -126,12 +126,24 @@ test "a file keeps zero and blank apart" {
   expect Show.from_json(saved) == show_of([0, none])
 }
 
+test "a file has only the times that a cue uses" {
+  (timing, written) = each(
+    (Timing { up: 4, down: 4 }, `"fade":4.00`),
+    (Timing { up: 4, down: 0 }, `"fade":4.00,"down":0.00`),
+  )
+  var show = show_of([0, none])
+  for row in 0..2 { show.set_timing(row, timing) }
+  contents = saved.replace(`"fade":3.00`, written)
+  expect show.to_json() == contents + "\n" and Show.from_json(contents) == show
+}
+
 test "a damaged file is refused, with the reason" {
   (good, bad, reason) = each(
     ("[0]", "[101]", "0 to 100"),
     ("[0]", "[0,0]", "needs one level or null for each channel"),
     ("[0]", "[]", "needs one level or null for each channel"),
     ("3.00", "-1", "cues[0].fade"),
+    ("3.00", `3,"down":86401`, "cues[0].down"),
     ("3.00", "0.125", "at most 2 digits"),
     ("[0]", `[0],"levels":[1]`, "appears twice"),
     (`"2"`, `"1"`, "is out of order"),

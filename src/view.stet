@@ -21,7 +21,7 @@ const help = """
   f  z  +  -       Full, zero, up 5, down 5
   x, Delete        Leave it blank, so the level above carries
   c                Switch between carry forward and this cue only
-  t                Set the cue's fade time
+  t                Set the fade time, or up and down times as 4/10
   n  N             Label the cue, name the channel
   i  I  d          Insert a cue below, insert above, delete
   a                Add a channel

@@ -2,11 +2,11 @@
 import system { FakeDisk }
 import extra/tui { Frame, Style }
 import ./app { Cursor }
-import ./model { Model, Preview, Sheet, Version }
+import ./model { Model, Preview, Sheet, Times, Version }
 import ./screens
 import ./show { Level, Show }
 import ./templates
-import ./timing { CueTime }
+import ./timing { CueTime, Timing }
 
 with Fs, Disk, FileInfo, FileControl = FakeDisk.new()
 
@@ -180,6 +180,21 @@ test "what isn't a fade time is refused" {
   expect editor.app.mode is :browsing and editor.app.show.value == templates.sample()
 }
 
+test "t takes an up time and a down time, and one time sets both" {
+  var editor = after("jjjjt1:30/2.5\r")
+  expect editor.app.show.cues[4].timing == Timing { up: 90, down: 2.5 }
+  _ = editor.press("t4\r")
+  expect editor.app.show.cues[4].timing == Timing { up: 4, down: 4 }
+  expect editor.press("u").contains(" 90/2.5s │")
+  expect screen_after("t3/3\ru").contains("nothing to undo")
+}
+
+test "t refuses an answer unless each part is a time" {
+  var editor = after("jjjjt" + each("5/", "/5", "1/2/3", "1:5", "1:60", "1440:01", "/", "5/86401"))
+  expect editor.press("\r").contains("A fade time is")
+  expect editor.app.mode is :entering(_) and editor.app.show.value == templates.sample()
+}
+
 test "cues and channels can be named, with letters that are otherwise commands" {
   expect after("n, dim quickly\r").app.show.cues[0].label == "Preset, dim quickly"
   expect after("aNSpot\r").app.show.channels[12] == "Spot"
@@ -202,7 +217,7 @@ test "the only cue can't be deleted" {
 }
 
 test "each edit is undone and redone as a whole" {
-  var editor = after("jjj" + each("f", "cf", "cd", "i", "a", "t9\r", "n!\r", "N!\r"))
+  var editor = after("jjj" + each("f", "cf", "cd", "i", "a", "t9\r", "t5/9\r", "n!\r", "N!\r"))
   edited = editor.app.show.value
   expect edited != templates.sample()
   _ = editor.press("Gu")
@@ -330,6 +345,40 @@ test "the space bar fires a cue while an earlier one is still fading" {
   expect editor.levels_after(17250ms) == "0 60 30 25 20 15 0 0 80 20 0 0"
 }
 
+// Lets time pass, and returns the levels that are printed under the bars of these channels.
+fn Editor.levels_of(edit self, names: [Str], later: Duration) -> List<Int> {
+  printed = @levels_after(later)
+  levels = printed.words().filter_map(word => word.to_int())
+  names.map(
+    name => levels[
+      @app.show.channels.find_where(other => other == name) else panic("there's no {name}")
+    ]
+  )
+}
+
+// Whether a line of the screen has both of these texts.
+fn Editor.shows(edit self, title: Str, detail: Str) -> Bool {
+  @press("").lines().any(line => line.contains(title) and line.contains(detail))
+}
+
+test "rising channels take the up time, and falling ones the down time" {
+  var editor = after("Gt4/10\rp ")
+  names: [Str; 3] = ["House", "Left", "Cyc"]
+  expect editor.levels_of(names, later: 2s) == [50, 80, 54]
+  expect editor.levels_of(names, later: 2s) == [100, 60, 48]
+  expect editor.shows("Cue 15", " 6.0s  5 channels")
+  expect editor.levels_of(names, later: 6s) == [100, 0, 30]
+}
+
+test "a channel goes down if it's above its new level, though on the sheet it rises" {
+  var editor = after("jjjjjt2/7\rkp ")
+  expect editor.levels_of(["Left"], later: 2s) == [67]
+  _ = editor.press(" ")
+  expect editor.levels_of(["Left", "Lamp"], later: 2s) == [65, 80]
+  expect editor.shows("Cue 6 ", " 5.0s  1 channel")
+  expect editor.levels_of(["Left"], later: 5s) == [60] and not editor.shows("Cue 6 ", "channel")
+}
+
 test "a bar's height follows its level, and it's redrawn only while it moves" {
   var editor = after("p "), heights = List<Int>()
   for _ in 0..3 {
@@ -403,6 +452,7 @@ type Step =
   | nudge(is_up: Bool)
   | toggle_reach
   | time(Time)
+  | up_and_down(Time, Time)
   | label(Name)
   | name_channel(Name)
   | insert(is_below: Bool)
@@ -439,7 +489,19 @@ fn Editor.take_step(edit self, edit model: Model, step: Step) {
     }
     :time(time) => {
       _ = @press("t{time.typed}\r")
-      model.change((edit sheet, row, _) => sheet.cues[row].fade_ms = time.ms)
+      model.change((edit sheet, row, _) => sheet.cues[row].times = Times {
+        ..sheet.cues[row].times,
+        up: time.ms,
+        down: time.ms,
+      })
+    }
+    :up_and_down(rise, fall) => {
+      _ = @press("t{rise.typed}/{fall.typed}\r")
+      model.change((edit sheet, row, _) => sheet.cues[row].times = Times {
+        ..sheet.cues[row].times,
+        up: rise.ms,
+        down: fall.ms,
+      })
     }
     :label(name) => {
       _ = @press("n{clear_line}{name.name}\r")
@@ -620,7 +682,7 @@ test "no number is cut short unmarked, whatever the width and the names" (
   name = words.0 + each("", "\t") + words.1
   show.set_label(0, name)
   show.rename_channel(0, name)
-  show.set_fade(0, fade)
+  show.set_timing(0, Timing { up: fade, down: fade })
   time = "{fade.text().without_trailing_zeros()}s"
   var editor = Editor { app: App.new(show), session: ui.Session.new((columns, 24)) }
 

@@ -3,16 +3,21 @@
 import ./history { History }
 import ./playback { Milliseconds, Playback }
 import ./show { Level, Reach, Show }
+import ./timing { Part }
 
 pub data Cursor { row: Size = 0, channel: Size = 0 }
 
 // A message about the last key, which stays until the next one.
 pub type Notice = info(Text) | problem(Text)
 
-pub table Field | prompt: Str {
-  fade          | "Fade time, or up/down:"
-  label         | "Cue label:"
-  channel_name  | "Channel name:"
+pub type Field = time(Part) | label | channel_name
+
+pub fn Field.prompt(self) -> Str {
+  match self {
+    :time(part) => part.prompt
+    :label => "Cue label:"
+    :channel_name => "Channel name:"
+  }
 }
 
 // What the user asked for along with a save. Each question on the way holds it, so that it lasts
@@ -191,7 +196,7 @@ fn parse_level(digits: Str) -> Level? { Level.of(try digits.to_int()) }
 
 pub fn App.value_of(self, field: Field) -> Text {
   match field {
-    :fade => @show.cues[@cursor.row].timing.fade_text()
+    :time(part) => @show.cues[@cursor.row].timing.text_of(part)
     :label => @show.cues[@cursor.row].label
     :channel_name => @show.channels[@cursor.channel]
   }
@@ -199,23 +204,26 @@ pub fn App.value_of(self, field: Field) -> Text {
 
 // A time is typed afresh, while a name is edited.
 pub fn App.begin_entry(edit self, field: Field) {
-  @draft = if field is :fade { "" } else { @value_of(field) }
+  @draft = if field is :time(_) { "" } else { @value_of(field) }
   @mode = :entering(field)
 }
 
 pub fn App.finish_entry(edit self, field: Field) {
   claim @show.looks_like(old @show.value)
 
+  // A time touches only the cue under the cursor, whatever the cue-only switch says.
+  claim if field is :time(_) { @show.differs_only_in(old @cursor.row, old @show.value) }
+
   cursor = @cursor
   typed: Text = @draft.trim()
   match field {
-    :fade => if not typed.is_empty() {
-      timing = @show.cues[cursor.row].timing.with_fade(typed) else {
-        @notice = :problem("A fade time is from 0 to 86400 seconds, such as 2.5, 1:30 or 4/10.")
+    :time(part) => if not typed.is_empty() {
+      changed = @show.cues[cursor.row].timing.with_typed(part, typed) else {
+        @notice = :problem(part.hint)
         return
       }
 
-      @change(show => show.set_timing(cursor.row, timing))
+      @change(show => show.set_timing(cursor.row, changed))
     }
     :label => @change(show => show.set_label(cursor.row, typed))
     :channel_name => @change(show => show.rename_channel(cursor.channel, typed))

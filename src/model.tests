@@ -4,7 +4,7 @@ import ./show { Show }
 import ./timing { CueTime }
 
 // These are in ms.
-pub data Times { up: Int = 3000, down: Int = 3000 }
+pub data Times { up: Int = 3000, down: Int = 3000, wait: Int = 0, follow: Int? = none }
 
 pub data Cue { number: Text, label: Text, times: Times, levels: List<Int?> }
 pub data Sheet { channels: List<Text>, cues: List<Cue> }
@@ -17,7 +17,12 @@ pub fn Sheet.of(show: Show) -> Sheet {
   cues = show.cues.map(cue => Cue {
     number: cue.number,
     label: cue.label,
-    times: Times { up: ms_in(cue.timing.up), down: ms_in(cue.timing.down) },
+    times: Times {
+      up: ms_in(cue.timing.up),
+      down: ms_in(cue.timing.down),
+      wait: ms_in(cue.timing.wait),
+      follow: cue.timing.follow.map(time => ms_in(time)),
+    },
     levels: cue.levels.map(entry => entry.map(level => Int(level))),
   })
 

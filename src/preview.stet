@@ -65,7 +65,7 @@ fn describe_position(show: Show, playback: Playback) -> Text {
   next = playback.next
   current: Text = if next == 0 { "Top of the show" } else { cue_title(show, next - 1) }
   cue = show.cues.get(next) else return "Now: {align_left(current, 28)} End of the show"
-  "Now: {align_left(current, 28)} Next: {cue_title(show, next)} ({cue.timing.fade_text()}s)"
+  "Now: {align_left(current, 28)} Next: {cue_title(show, next)} ({cue.timing.text_of(:fade)}s)"
 }
 
 // Draws a bar in the top `height` rows, to the nearest eighth of a row that's not below its level.

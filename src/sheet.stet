@@ -86,7 +86,7 @@ fn draw_heading(edit frame: Frame, app: App, layout: Layout) {
 fn draw_cue(edit frame: Frame, app: App, layout: Layout, row: Size, y: Size) {
   cue = app.show.cues[row]
   is_selected = row == app.cursor.row
-  side = side_text(layout, cue.number, cue.label, "{cue.timing.fade_text()}s")
+  side = side_text(layout, cue.number, cue.label, "{cue.timing.text_of(:fade)}s")
   frame.put(0, y, side, if is_selected { selected_style } else { plain })
 
   for offset in 0..layout.channels {

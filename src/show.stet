@@ -269,6 +269,8 @@ data SavedCue {
   label: Text = "",
   fade: CueTime = 3,
   down: CueTime? = none,
+  wait: CueTime? = none,
+  follow: CueTime? = none,
   levels: List<Level?>,
 }
 
@@ -278,12 +280,14 @@ fn Cue.to_saved(self) -> SavedCue {
     label: @label,
     fade: @timing.up,
     down: if @timing.down == @timing.up { none } else { @timing.down },
+    wait: if @timing.wait == 0 { none } else { @timing.wait },
+    follow: @timing.follow,
     levels: @levels,
   }
 }
 
 fn SavedCue.to_cue(self) -> Cue {
-  timing = Timing { up: @fade, down: @down else @fade }
+  timing = Timing { up: @fade, down: @down else @fade, wait: @wait else 0, follow: @follow }
   Cue { number: @number, label: @label, timing, levels: @levels }
 }
 

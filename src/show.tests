@@ -130,6 +130,8 @@ test "a file has only the times that a cue uses" {
   (timing, written) = each(
     (Timing { up: 4, down: 4 }, `"fade":4.00`),
     (Timing { up: 4, down: 0 }, `"fade":4.00,"down":0.00`),
+    (Timing { wait: 0.25 }, `"fade":3.00,"wait":0.25`),
+    (Timing { follow: 0 }, `"fade":3.00,"follow":0.00`),
   )
   var show = show_of([0, none])
   for row in 0..2 { show.set_timing(row, timing) }
@@ -144,6 +146,8 @@ test "a damaged file is refused, with the reason" {
     ("[0]", "[]", "needs one level or null for each channel"),
     ("3.00", "-1", "cues[0].fade"),
     ("3.00", `3,"down":86401`, "cues[0].down"),
+    ("3.00", `3,"wait":-1`, "cues[0].wait"),
+    ("3.00", `3,"follow":"off"`, "cues[0].follow"),
     ("3.00", "0.125", "at most 2 digits"),
     ("[0]", `[0],"levels":[1]`, "appears twice"),
     (`"2"`, `"1"`, "is out of order"),

@@ -3,19 +3,52 @@
 pub type Seconds = Decimal(2)
 pub type CueTime = Seconds where 0 <= it <= 86_400
 
-pub data Timing { up: CueTime = 3, down: CueTime = 3 }
-
-pub fn seconds_text(time: CueTime) -> Text { time.text().without_trailing_zeros() }
-
-// Returns the fade times as they're typed, such as 4/10, or just 4 if they're the same.
-pub fn Timing.fade_text(self) -> Text {
-  if @up == @down { seconds_text(@up) } else { "{seconds_text(@up)}/{seconds_text(@down)}" }
+pub data Timing {
+  up: CueTime = 3,
+  down: CueTime = 3,
+  // How long after the cue is fired its fades begin.
+  wait: CueTime = 0,
+  // How long after the cue is fired the next one fires by itself.
+  follow: CueTime? = none,
 }
 
-// Returns these times with the fade times that were typed, or none if they aren't valid.
-pub fn Timing.with_fade(self, typed: Str) -> Timing? {
-  (up, down) = typed.cut('/')
-  Timing { up: try parse_time(up), down: try parse_time(down else up) }
+fn seconds_text(time: CueTime) -> Text { time.text().without_trailing_zeros() }
+
+// The times that are typed as one answer. `hint` is the reply to one that isn't valid.
+pub table Part | prompt: Str              | hint: Str {
+  fade         | "Fade time, or up/down:" | "A fade time is from 0 to 86400 seconds, such as 2.5, 1:30 or 4/10."
+  wait         | "Wait:"                  | "A wait is from 0 to 86400 seconds, such as 2.5 or 1:30."
+  follow       | "Follow, or off:"        | "A follow is from 0 to 86400 seconds, such as 2.5 or 1:30, or off."
+}
+
+// Returns one part of the times as it's typed, such as 4/10.
+pub fn Timing.text_of(self, part: Part) -> Text {
+  match part {
+    :fade if @up == @down => seconds_text(@up)
+    :fade => "{seconds_text(@up)}/{seconds_text(@down)}"
+    :wait => seconds_text(@wait)
+    :follow => if @follow is some(time) { seconds_text(time) } else { "off" }
+  }
+}
+
+// Returns these times with one part as it was typed, or none if that isn't valid.
+pub fn Timing.with_typed(self, part: Part, typed: Str) -> Timing? {
+  // The other parts are left as they are.
+  claim if result is some(changed) {
+    (part is :fade or (changed.up == @up and changed.down == @down))
+      and (part is :wait or changed.wait == @wait)
+      and (part is :follow or changed.follow == @follow)
+  }
+
+  match part {
+    :fade => {
+      (up, down) = typed.cut('/')
+      Timing { ..self, up: try parse_time(up), down: try parse_time(down else up) }
+    }
+    :wait => Timing { ..self, wait: try parse_time(typed) }
+    :follow if typed == "off" => Timing { ..self, follow: none }
+    :follow => Timing { ..self, follow: try parse_time(typed) }
+  }
 }
 
 // Reads seconds, such as 2.5 or 90s, or minutes and seconds, such as 1:02.5.

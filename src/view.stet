@@ -22,6 +22,8 @@ const help = """
   x, Delete        Leave it blank, so the level above carries
   c                Switch between carry forward and this cue only
   t                Set the fade time, or up and down times as 4/10
+  w                Set the wait before the cue's fades begin
+  F                Have the next cue follow after a time, or off
   n  N             Label the cue, name the channel
   i  I  d          Insert a cue below, insert above, delete
   a                Add a channel
@@ -83,7 +85,9 @@ fn browsing_keys(edit app: App, path: Path) {
   if is_typed('+') or is_typed('=') { app.nudge_level(nudge) }
   if is_typed('-') { app.nudge_level(-nudge) }
   if is_typed('c') { app.toggle_reach() }
-  if is_typed('t') { app.begin_entry(:fade) }
+  if is_typed('t') { app.begin_entry(:time(:fade)) }
+  if is_typed('w') { app.begin_entry(:time(:wait)) }
+  if is_typed('F') { app.begin_entry(:time(:follow)) }
   if is_typed('n') { app.begin_entry(:label) }
   if is_typed('N') { app.begin_entry(:channel_name) }
   if is_typed('i') { app.insert_cue(app.cursor.row + 1) }
@@ -116,10 +120,10 @@ fn level_keys(edit app: App, digits: Str) {
 
 fn prompt(edit app: App, field: Field) {
   ui.row(gap: 1, padding: (1, 0), () => {
-    ui.label(field.prompt, style: strong)
-    placeholder: Text = if field is :fade { app.value_of(field) } else { "" }
-    ui.autofocus(field.name)
-    if ui.text_input(field.name, edit app.draft, placeholder) { app.finish_entry(field) }
+    ui.label(field.prompt(), style: strong)
+    placeholder: Text = if field is :time(_) { app.value_of(field) } else { "" }
+    ui.autofocus("draft")
+    if ui.text_input("draft", edit app.draft, placeholder) { app.finish_entry(field) }
   })
 
   hints([("Enter", "set"), ("Ctrl-U", "clear"), ("Esc", "cancel")])

@@ -169,7 +169,7 @@ test "t sets a fade time" {
   (typed, expected) =
     each(("2.5", "2.5"), ("0", "0"), (".25", "0.25"), ("90s", "90"), ("1:30", "90"), ("", "3"))
   editor = after("t{typed}\r")
-  expect editor.app.value_of(:fade) == expected and editor.app.mode is :browsing
+  expect editor.app.value_of(:time(:fade)) == expected and editor.app.mode is :browsing
 }
 
 test "what isn't a fade time is refused" {
@@ -195,6 +195,33 @@ test "t refuses an answer unless each part is a time" {
   expect editor.app.mode is :entering(_) and editor.app.show.value == templates.sample()
 }
 
+test "w sets a wait, and 0 is no wait" {
+  expect after("w1:02.5\r" + each("", "w\r")).app.show.cues[0].timing == Timing { wait: 62.5 }
+  expect not after("w2\rw0\r").app.has_unsaved_changes()
+}
+
+test "F sets a follow, which may be 0, and off removes it" {
+  expect after("F0\r" + each("", "F\r")).app.show.cues[0].timing == Timing { follow: 0 }
+  expect not after("F0\rFoff\r").app.has_unsaved_changes()
+}
+
+test "what isn't a wait or a follow is refused" {
+  (key, hint) = each(("w", "A wait is"), ("F", "A follow is"))
+  var editor = after("jjjj" + key + each("2/3", "-1", "1:5", "86401", "of"))
+  expect editor.press("\r").contains(hint)
+  expect editor.app.mode is :entering(_) and editor.app.show.value == templates.sample()
+  expect screen_after("woff\r").contains("A wait is")
+}
+
+test "a new cue has none of its neighbor's times, and every time is saved" {
+  editor = after("jjjjjjjjt0/2\rw0.25\rF0\risq")
+  show = show_file.load("show.json") else panic("it wasn't saved")
+  expect editor.session.has_quit() and show == editor.app.show.value
+  expect show.cues[8].timing == Timing { up: 0, down: 2, wait: 0.25, follow: 0 }
+  expect show.cues[9].number == "8.5"
+  expect show.cues[9].timing == Timing { up: 3, down: 3, wait: 0, follow: none }
+}
+
 test "cues and channels can be named, with letters that are otherwise commands" {
   expect after("n, dim quickly\r").app.show.cues[0].label == "Preset, dim quickly"
   expect after("aNSpot\r").app.show.channels[12] == "Spot"
@@ -217,7 +244,9 @@ test "the only cue can't be deleted" {
 }
 
 test "each edit is undone and redone as a whole" {
-  var editor = after("jjj" + each("f", "cf", "cd", "i", "a", "t9\r", "t5/9\r", "n!\r", "N!\r"))
+  var editor = after(
+    "jjj" + each("f", "cf", "cd", "i", "a", "t9\r", "t5/9\r", "cw2\r", "cF0\r", "n!\r", "N!\r")
+  )
   edited = editor.app.show.value
   expect edited != templates.sample()
   _ = editor.press("Gu")
@@ -415,6 +444,12 @@ test "? lists the keys" {
   expect screen_after("?").contains("Leave it blank") and after("?{escape}").app.mode is :browsing
 }
 
+test "the list of keys is whole at 80 by 24" {
+  shown = screen_after("?")
+  expect help.lines().all(line => shown.contains(line)) and shown.contains("Esc go back")
+  expect shown.contains("Set the wait") and shown.contains("Have the next cue follow")
+}
+
 // This show is small, and its levels few, so that random steps often meet the same ones.
 const small_show = `{"channels":["Sun","Lamp","Fire"],"cues":[`
   + `{"number":"1","fade":10,"levels":[50,100,null]},`
@@ -453,6 +488,8 @@ type Step =
   | toggle_reach
   | time(Time)
   | up_and_down(Time, Time)
+  | wait(Time)
+  | follow(Time?)
   | label(Name)
   | name_channel(Name)
   | insert(is_below: Bool)
@@ -502,6 +539,14 @@ fn Editor.take_step(edit self, edit model: Model, step: Step) {
         up: rise.ms,
         down: fall.ms,
       })
+    }
+    :wait(time) => {
+      _ = @press("w{time.typed}\r")
+      model.change((edit sheet, row, _) => sheet.cues[row].times.wait = time.ms)
+    }
+    :follow(time) => {
+      _ = @press("F{time?.typed else "off"}\r")
+      model.change((edit sheet, row, _) => sheet.cues[row].times.follow = time?.ms)
     }
     :label(name) => {
       _ = @press("n{clear_line}{name.name}\r")
@@ -660,7 +705,7 @@ test "every screen can be drawn at any size" (columns: u8, rows: u8) {
   var editor = after("")
   editor.session.resize((Int(columns), Int(rows)))
   Fs.free_bytes = 0
-  for keys in ["N月光 ☾\r", "G{end}5", "t", "?", "gp         {end}", "q", "s", "sc"] {
+  for keys in ["N月光 ☾\r", "G{end}5", "t", "w", "F", "?", "gp         {end}", "q", "s", "sc"] {
     _ = editor.press(escape + keys)
   }
 }

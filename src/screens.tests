@@ -15,8 +15,26 @@ fn number_in(text: Str) -> F64 { text.to_float() else panic("{text} isn't a numb
 
 fn seconds(ms: Int) -> Text { "{F64(ms) / 1000.0}" }
 
-fn fade_words(times: Times) -> Text {
-  seconds(times.up) + if times.down == times.up { "s" } else { "/{seconds(times.down)}s" }
+// Returns each time that a cue's row should show, after the heading that it belongs under.
+pub fn headed_times(times: Times) -> List<(Text, Text)> {
+  fade = seconds(times.up) + if times.down == times.up { "s" } else { "/{seconds(times.down)}s" }
+  var shown: List<(Text, Text)> = [("Fade", fade)]
+  if times.wait > 0 { shown.push(("Wait", "{seconds(times.wait)}s")) }
+  if times.follow is some(follow) { shown.push(("Follow", "{seconds(follow)}s")) }
+  shown
+}
+
+// Reads the words of a cue's line that end under the headings of the times.
+fn times_under(heading_line: Str, line: Str) -> List<(Text, Text)> {
+  (headings, side) = (heading_line.cut_text("│").0, line.cut_text("│").0)
+  var found = List<(Text, Text)>()
+  for heading in ["Fade", "Wait", "Follow"] {
+    beyond = headings.cut_text(heading).1 else continue
+    word = side[..side.size - beyond.size].cut_last(' ').1 else panic("a line begins with a space")
+    if not word.is_empty() { found.push((heading, word)) }
+  }
+
+  found
 }
 
 // Expects each cell that's in view to have the right level and color for the cue beside it and the
@@ -31,7 +49,7 @@ pub fn expect_sheet(frame: Frame, expected: Version) {
     number = side.first() else continue
     row = sheet.cues.find_where(cue => cue.number == number) else panic("there's no cue {number}")
     rows.push(row)
-    expect side[side.size - 1] == fade_words(sheet.cues[row].times)
+    expect times_under(lines[2], lines[y]) == headed_times(sheet.cues[row].times)
 
     (cells, look) = (cells_of(runs[y]), sheet.stage_after(row + 1))
     expect cells.size == channels.size

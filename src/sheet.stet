@@ -2,6 +2,8 @@
 import extra/tui { Frame, Style }
 import ./app { App }
 import ./drawing { align_left, align_right, muted, plain, scrolled, strong }
+import ./show { Show }
+import ./timing { Part, Timing }
 
 // Only set levels are bold, so that they can be told apart without colors too.
 pub const set_style = Style { color: :yellow, bold: true }
@@ -9,14 +11,41 @@ pub const carried_style = Style { color: :cyan }
 const selected_style = Style { bold: true, reverse: true }
 
 const heading_rows = 3
-const fade_width = " 86399.99s".size
+const min_times_width = " 86399.99s".size
 const min_cell_width = 6
 
 // This is room for a short cue number and label, the fade time and one level.
 const min_columns = 30
 
-// `side` is the width of all that's left of the levels.
-data Layout { number: Size, label: Size, side: Size, cell: Size, rows: Size, channels: Size }
+// The width includes a space on the left.
+data TimeColumn { part: Part, width: Size }
+
+data Layout {
+  number: Size,
+  label: Size,
+  // The room for the time columns, which may be less than they need.
+  times: Size,
+  time_columns: List<TimeColumn>,
+  // The width of all that's left of the levels.
+  side: Size,
+  cell: Size,
+  rows: Size,
+  channels: Size,
+}
+
+fn time_text(timing: Timing, part: Part) -> Text {
+  if timing.has(part) { "{timing.text_of(part)}s" } else { "" }
+}
+
+// Returns a column for each kind of time that the show uses, which fits the longest of them.
+fn time_columns_for(show: Show) -> List<TimeColumn> {
+  Part.all.filter_map(part => {
+    var longest = 0
+    for cue in show.cues { longest = max(longest, time_text(cue.timing, part).size) }
+    if longest == 0 { return none }
+    TimeColumn { part, width: 1 + max(longest, part.heading.size) }
+  })
+}
 
 fn layout_for(app: App, frame: Frame) -> Layout {
   require frame.columns >= min_columns
@@ -24,17 +53,23 @@ fn layout_for(app: App, frame: Frame) -> Layout {
   var longest_number = "Cue".size
   for cue in app.show.cues { longest_number = max(longest_number, cue.number.size) }
   label = (frame.columns / 6).clamp(5, 30)
-  beside_number = label + fade_width + 4
+  label_and_gaps = label + 4
   usable = frame.columns - 2
 
-  // A long cue number is shortened to leave room for a level, since 100 cut short would read as 10.
-  number = min(longest_number, usable - beside_number - min_cell_width)
-  side = number + beside_number
+  // Long times, and then a long cue number, are shortened to leave room for a level, since 100 cut
+  // short would read as 10.
+  spare = usable - label_and_gaps - min_cell_width
+  number = min(longest_number, spare - min_times_width)
+  time_columns = time_columns_for(app.show.value)
+  times = time_columns.sum(column => column.width).clamp(min_times_width, spare - number)
+  side = number + label_and_gaps + times
   room = usable - side
   cell = (room / app.show.channels.size).clamp(min_cell_width, 12)
   Layout {
     number,
     label,
+    times,
+    time_columns,
     side,
     cell,
     rows: (frame.rows - heading_rows).clamp(1, app.show.cues.size),
@@ -57,13 +92,19 @@ pub fn draw(edit frame: Frame, edit app: App) {
   }
 }
 
-fn side_text(layout: Layout, number: Str, label: Str, fade: Str) -> Text {
+fn side_text(layout: Layout, number: Str, label: Str, time: fn(Part) -> Text) -> Text {
+  cells = layout.time_columns.map(
+    column => align_right(" {time(column.part)}", min(column.width, layout.times))
+  )
+  times = cells.join("").pad_start(layout.times)
+
+  // Blank columns at the end are trimmed, so that only a time that's lost gets an ellipsis.
   " {align_left(number, layout.number)} {align_left(label, layout.label)}"
-    + "{align_right(fade, fade_width)} "
+    + "{align_left(times.trim_end(), layout.times)} "
 }
 
 fn draw_heading(edit frame: Frame, app: App, layout: Layout) {
-  frame.put(0, 1, side_text(layout, "Cue", "Label", "Fade"), strong)
+  frame.put(0, 1, side_text(layout, "Cue", "Label", part => part.heading), strong)
   frame.put(0, 2, "─".repeat(layout.side - 1) + "┼" + "─".repeat(frame.columns), muted)
   for offset in 0..layout.channels {
     channel = app.scroll.channel + offset
@@ -86,7 +127,7 @@ fn draw_heading(edit frame: Frame, app: App, layout: Layout) {
 fn draw_cue(edit frame: Frame, app: App, layout: Layout, row: Size, y: Size) {
   cue = app.show.cues[row]
   is_selected = row == app.cursor.row
-  side = side_text(layout, cue.number, cue.label, "{cue.timing.text_of(:fade)}s")
+  side = side_text(layout, cue.number, cue.label, part => time_text(cue.timing, part))
   frame.put(0, y, side, if is_selected { selected_style } else { plain })
 
   for offset in 0..layout.channels {

@@ -15,10 +15,18 @@ pub data Timing {
 fn seconds_text(time: CueTime) -> Text { time.text().without_trailing_zeros() }
 
 // The times that are typed as one answer. `hint` is the reply to one that isn't valid.
-pub table Part | prompt: Str              | hint: Str {
-  fade         | "Fade time, or up/down:" | "A fade time is from 0 to 86400 seconds, such as 2.5, 1:30 or 4/10."
-  wait         | "Wait:"                  | "A wait is from 0 to 86400 seconds, such as 2.5 or 1:30."
-  follow       | "Follow, or off:"        | "A follow is from 0 to 86400 seconds, such as 2.5 or 1:30, or off."
+pub table Part | heading: Str | prompt: Str              | hint: Str {
+  fade         | "Fade"       | "Fade time, or up/down:" | "A fade time is from 0 to 86400 seconds, such as 2.5, 1:30 or 4/10."
+  wait         | "Wait"       | "Wait:"                  | "A wait is from 0 to 86400 seconds, such as 2.5 or 1:30."
+  follow       | "Follow"     | "Follow, or off:"        | "A follow is from 0 to 86400 seconds, such as 2.5 or 1:30, or off."
+}
+
+pub fn Timing.has(self, part: Part) -> Bool {
+  match part {
+    :fade => true
+    :wait => @wait > 0
+    :follow => @follow is not none
+  }
 }
 
 // Returns one part of the times as it's typed, such as 4/10.

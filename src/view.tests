@@ -44,7 +44,7 @@ fn screen_after(keys: Str) -> Text {
 }
 
 test "cues run down the side, and channels across the top" {
-  lines = screen_after("").lines().map(line => line.words().list().join(" "))
+  lines = squeezed(screen_after(""))
   expect lines[2] == "Cue Label Fade │ House Left Mid Right Back Cyc Sun Moon"
   expect lines[5] == "2 House to half 4s │ 50 · · · · 30 · ·"
   expect lines[6] == "3 House out 3s │ 0 · · · · 0 · ·"
@@ -82,6 +82,34 @@ test "the longest fade time is shown whole" {
 
 test "a tab in a label doesn't push the fade time out of its column" {
   expect screen_after("n{clear_line}\x1b[200~Act\tone\x1b[201~\r").lines()[4].contains(" 3s │")
+}
+
+// Returns the lines of a screen, with single spaces between their words.
+fn squeezed(screen: Str) -> List<Text> { screen.lines().map(line => line.words().list().join(" ")) }
+
+test "waits and follows each get a column once a cue has one" {
+  expect squeezed(screen_after("w2\r"))[2].starts_with("Cue Label Fade Wait │")
+  expect squeezed(screen_after("F0\r"))[2].starts_with("Cue Label Fade Follow │")
+  expect squeezed(screen_after("F0\r"))[4].starts_with("1 Preset 3s 0s │")
+  expect screen_after("w2\rF0\rw0\rFoff\r") == screen_after("")
+}
+
+test "every kind of time is whole at 80 columns, beside six channels" {
+  var editor = after("jjw4\rF1\rjjt1:30/2.5\rjt2/7\rw10\rjjjt0/2\rw0.25\rF0\rijF3\rGt4/10\r")
+  screens.expect_sheet(editor.frame(), editor.version())
+  lines = squeezed(editor.press(""))
+  expect lines[2] == "Cue Label Fade Wait Follow │ House Left Mid Right Back Cyc"
+  expect lines[8].starts_with("5 Slow sunset 90/2.5s │")
+  expect lines[12].starts_with("8 Lightning 0/2s 0.25s 0s │")
+}
+
+test "at 30 columns, just the rows whose times don't fit end in an ellipsis" {
+  var editor = after("w0.25\rjF0\r")
+  editor.session.resize((30, 24))
+  expect squeezed(editor.press(""))[4..7]
+    == ["1 Pres… 3s 0.2… │ 100", "2 Hous… 4s … │ 50", "3 Hous… 3s │ 0"]
+  expect squeezed(editor.press("t10000.25/20000\r"))[5..7]
+    == ["2 Hous… 10000.25… │ 50", "3 Hous… 3s │ 0"]
 }
 
 test "the status line says where a level comes from" {
@@ -746,5 +774,29 @@ test "no number is cut short unmarked, whatever the width and the names" (
   if fade > 0 {
     running = copy editor.press(" ").lines()[18]
     expect running.ends_with("s  3 channels") or running.ends_with("…")
+  }
+}
+
+type SheetColumns = Columns where it >= 30
+
+test "no time is cut short or left out unmarked, whatever the width" (
+  columns: SheetColumns,
+  timings: [Timing; 2],
+) {
+  set_time_limit(120s)
+  var show = Show.new(["A", "B", "C"])
+  show.insert_cue(1)
+  for row, timing in timings { show.set_timing(row, timing) }
+  var editor = Editor { app: App.new(show), session: ui.Session.new((columns, 24)) }
+  lines = squeezed(editor.press("f"))
+  for row, cue in Sheet.of(show).cues {
+    whole = "{cue.number} " + screens.headed_times(cue.times).map(((_, time)) => time).join(" ")
+    (side, levels) = lines[4 + row].cut_text(" │ ")
+    if side.strip_suffix("…") is some(kept) {
+      expect whole.starts_with(kept) and kept != whole
+      expect columns < 80 and levels == "100"
+    } else {
+      expect side == whole and levels is some(shown) and shown.starts_with("100")
+    }
   }
 }

@@ -271,7 +271,7 @@ pub fn App.add_channel(edit self) {
 }
 
 spec fn App.is_previewing_the_show(self) -> Bool {
-  @mode is :previewing(playback) and playback.follows(@show.value)
+  @mode is :previewing(playback) and playback.heads_for_the_look(@show.value)
 }
 
 // Shows the preview, standing by for the cue in this row.
@@ -282,11 +282,19 @@ pub fn App.preview_from(edit self, row: Size) {
   @mode = :previewing(Playback.new(@show.value, row))
 }
 
+// Brings the preview, if it's showing, up to this time.
+pub fn App.catch_up(edit self, now: Milliseconds) {
+  claim @show == old @show
+  claim if (old self).is_previewing_the_show() { @is_previewing_the_show() }
+
+  if edit @mode is :previewing(playback) { playback.catch_up(@show.value, now) }
+}
+
 pub fn App.fire_next_cue(edit self, now: Milliseconds) {
   claim @show == old @show
   claim if (old self).is_previewing_the_show() { @is_previewing_the_show() }
 
-  // The next cue is always fired, whatever is still fading.
+  // The next cue is always fired, whatever is still waiting or fading.
   claim if old @mode is :previewing(earlier) and earlier.next < @show.cues.size {
     @mode is :previewing(playback) and playback.next == earlier.next + 1
   }

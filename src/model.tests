@@ -132,18 +132,49 @@ pub data Preview { first: Int, fired: List<Int> = [] }
 
 pub fn Preview.next(self) -> Int { @first + @fired.size }
 
-// Returns a channel's level in hundredths, and the row of the cue that's moving it, if one is. It
-// looks back for the last cue that set the channel, and works out where the channel was then.
-pub fn Preview.channel_at(self, sheet: Sheet, channel: Int, now: Int) -> (Int, Int?) {
-  start = @fired.last() else return (sheet.stage_after(@first)[channel] * 100, none)
+// Returns a channel's level in hundredths, and the row of the cue that's moving it and when it will
+// land, if one is.
+pub fn Preview.channel_at(self, sheet: Sheet, channel: Int, now: Int) -> (Int, (Int, Int)?) {
+  // It looks back for the last cue on the sheet that sets the channel and has begun, and works out
+  // where the cues above that one had the channel then.
+  fired = @fired.last() else return (sheet.stage_after(@first)[channel] * 100, none)
   earlier = Preview { first: @first, fired: @fired[..@fired.size - 1] }
   cue = sheet.cues[earlier.next()]
+  start = fired + cue.times.wait
+  if now < start { return earlier.channel_at(sheet, channel, now) }
   level = cue.levels[channel] else return earlier.channel_at(sheet, channel, now)
   (from, _) = earlier.channel_at(sheet, channel, start)
   rise = level * 100 - from
   length = if rise < 0 { cue.times.down } else { cue.times.up }
   if now >= start + length { return (level * 100, none) }
-  (from + rise * (now - start) / length, earlier.next())
+  (from + rise * (now - start) / length, (earlier.next(), start + length))
+}
+
+// A cue that's waiting has no channels.
+pub data Listed { row: Int, ms_left: Int, channels: Int? }
+
+// Returns the cues that the preview should list, from the last one up.
+pub fn Preview.listed(self, sheet: Sheet, now: Int) -> List<Listed> {
+  moves = List.filled_by(sheet.channels.size, channel => @channel_at(sheet, channel, now).1)
+  var cues = List<Listed>()
+  for row in reverse @first..@next() {
+    wait_left = @fired[row - @first] + sheet.cues[row].times.wait - now
+    if wait_left > 0 {
+      cues.push(Listed { row, ms_left: wait_left, channels: none })
+    }
+
+    landings = moves.filter_map(move => if move is some((mover, at)) and mover == row {
+      some(at)
+    } else {
+      none
+    })
+
+    if landings.max() is some(last) {
+      cues.push(Listed { row, ms_left: last - now, channels: landings.size })
+    }
+  }
+
+  cues
 }
 
 // What each question shows, and the keys that answer it. The sheet counts as one too.

@@ -42,17 +42,35 @@ pub fn Fade.intensity(self, now: Milliseconds) -> Intensity {
   @from + (target - @from) * (now - @start) / @length
 }
 
+// A cue that has been fired, and will begin its fades at `start`.
+pub data WaitingCue { row: Size, fired: Milliseconds, start: Milliseconds }
+
 pub type Playback {
   // There's one for each channel.
   pub readonly fades: List<Fade>,
   // The row of the cue that's standing by, which is past the last row at the end of the show.
   pub readonly next: Size,
+  // These are in the order that they'll begin.
+  pub readonly waiting: List<WaitingCue> = [],
 }
 
-// Whether every channel is at, or on its way to, the sheet's look for the last cue that was fired.
-pub spec fn Playback.follows(self, show: Show) -> Bool {
-  @fades.size == show.channels.size
-    and every channel, fade in @fades { fade.to == show.look(@next - 1, channel) }
+// The last row at or above this one whose cue sets the channel, or -1 if there's none.
+spec fn last_to_set(show: Show, row: Int, channel: Int) -> Int {
+  if row < 0 { return -1 }
+  if show.entry(row, channel) is none { last_to_set(show, row - 1, channel) } else { row }
+}
+
+// Whether every channel will come to the sheet's look for the last cue that was fired. Either the
+// last cue to set it is still waiting, or it's on its way there and no waiting cue can turn it
+// back.
+pub spec fn Playback.heads_for_the_look(self, show: Show) -> Bool {
+  @fades.size == show.channels.size and @next <= show.cues.size and every channel, fade in @fades {
+    last = last_to_set(show, @next - 1, channel)
+    owner = fade.row else -1
+    is_on_its_way = fade.to == show.look(@next - 1, channel)
+      and (owner == last or every cue in @waiting { cue.row > last })
+    owner <= last and (is_on_its_way or any cue in @waiting { cue.row == last })
+  }
 }
 
 // Whether nothing is moving, and the stage has the sheet's look for the last cue that was fired.
@@ -66,7 +84,7 @@ pub spec fn Playback.rests_at(self, show: Show, now: Milliseconds) -> Bool {
 // Stands by for the cue in this row, with the stage as the cues above it leave it.
 pub fn Playback.new(show: Show, row: Size) -> Playback {
   require row <= show.cues.size
-  claim result.next == row and result.follows(show)
+  claim result.next == row and result.waiting.is_empty() and result.heads_for_the_look(show)
 
   // Each channel is already there, and stays at rest until a cue is fired.
   claim every now: Milliseconds { result.rests_at(show, now) }
@@ -79,25 +97,49 @@ pub fn Playback.new(show: Show, row: Size) -> Playback {
   Playback { fades, next: row }
 }
 
-// Fires the cue that's standing by.
+// Fires the cue that's standing by. It begins at once unless it has a wait.
 pub fn Playback.fire(edit self, show: Show, now: Milliseconds) {
   require @next < show.cues.size and @fades.size == show.channels.size
 
   claim @next == old @next + 1 and @fades.size == old @fades.size
+  claim if (old self).heads_for_the_look(show) { @heads_for_the_look(show) }
 
-  spec timing = show.cues[old @next].timing
+  start = now + milliseconds(show.cues[@next].timing.wait)
+  place = @waiting.partition_point(cue => cue.start <= start)
+  @waiting.insert(place, WaitingCue { row: @next, fired: now, start })
+  @next += 1
+  @catch_up(show, now)
+}
 
-  // The cue takes each channel that it sets from where that is now, and leaves the other fades be.
+// Begins each cue whose wait is over, at the instant that it ended, however late this is called.
+pub fn Playback.catch_up(edit self, show: Show, now: Milliseconds) {
+  claim @next == old @next and @fades.size == old @fades.size
+  claim @waiting == (old @waiting).filter(cue => cue.start > now)
+  claim if (old self).heads_for_the_look(show) { @heads_for_the_look(show) }
+
+  while @waiting.first() is some(cue) and cue.start <= now { @begin_first(show) }
+}
+
+// Begins the fades of the first cue that's waiting.
+fn Playback.begin_first(edit self, show: Show) {
+  require @waiting.size > 0 and @fades.size == show.channels.size
+
+  spec begun = (old @waiting)[0]
+  spec timing = show.cues[begun.row].timing
+
+  // The cue takes each channel that it sets from where that is as it begins, unless a later cue has
+  // it. It leaves the other fades be.
+  claim @fades.size == old @fades.size
   claim every channel, fade in @fades {
     earlier = (old @fades)[channel]
-    if show.entry(old @next, channel) is some(level) {
-      fade.from == earlier.intensity(now)
+    if show.entry(begun.row, channel) is some(level) and (earlier.row else -1) <= begun.row {
+      fade.from == earlier.intensity(begun.start)
         and fade.to == level
-        and fade.start == now
+        and fade.start == begun.start
         and fade.length
           == 10
             * (if level * steps_per_percent < fade.from { timing.down } else { timing.up }).units
-        and fade.row == old @next
+        and fade.row == begun.row
     } else {
       fade == earlier
     }
@@ -105,45 +147,62 @@ pub fn Playback.fire(edit self, show: Show, now: Milliseconds) {
 
   // No light jumps, unless the cue has a time of zero.
   claim if timing.up > 0 and timing.down > 0 {
-    every channel, fade in @fades { fade.intensity(now) == (old @fades)[channel].intensity(now) }
+    every channel, fade in @fades {
+      fade.intensity(begun.start) == (old @fades)[channel].intensity(begun.start)
+    }
   }
 
-  claim if (old self).follows(show) { @follows(show) }
-
-  cue = show.cues[@next]
+  WaitingCue { row, start, .. } = @waiting.remove(0)
+  cue = show.cues[row]
   for channel, entry in cue.levels {
     to = entry else continue
-    from = @fades[channel].intensity(now)
+    if @fades[channel].row is some(owner) and owner > row { continue }
+    from = @fades[channel].intensity(start)
     time = if to * steps_per_percent < from { cue.timing.down } else { cue.timing.up }
-    @fades[channel] = Fade { from, to, start: now, length: milliseconds(time), row: @next }
+    @fades[channel] = Fade { from, to, start, length: milliseconds(time), row }
   }
-
-  @next += 1
 }
 
-// A new playback follows the show, and firing a cue keeps that so. So however the cues were timed,
-// the stage has the sheet's look once their fades have had their time.
+// Whether nothing will change until a cue is fired.
+pub fn Playback.is_idle(self, now: Milliseconds) -> Bool {
+  @waiting.is_empty() and not @fades.any(fade => fade.is_running(now))
+}
+
+// A new playback heads for the sheet's look, and firing and beginning cues keep that so. So however
+// the cues were timed, the stage has that look once their waits and fades have had their time.
 pub proof fn the_stage_ends_at_the_sheets_look(playback: Playback, show: Show, now: Milliseconds) {
-  require playback.follows(show)
+  require playback.heads_for_the_look(show) and playback.waiting.is_empty()
   require every fade in playback.fades { now >= fade.start + fade.length }
 
   claim playback.rests_at(show, now)
 }
 
-pub data RunningCue { row: Size, elapsed: Milliseconds, length: Milliseconds, channels: Size }
+// A cue that's partway through its wait, or through the longest fade that it still has.
+pub data RunningCue {
+  row: Size,
+  elapsed: Milliseconds,
+  length: Milliseconds,
+  // How many it's fading, which is 0 while it waits.
+  channels: Size = 0,
+}
 
-// Lists the cues that still have a channel fading, with the latest first. A cue's length is that of
-// the longest fade that it still has.
+// Lists the cues that are waiting, or still have a channel fading, with the latest first.
 pub fn Playback.running_cues(self, now: Milliseconds) -> List<RunningCue> {
   var by_row = Map<Size, RunningCue>()
   for fade in @fades {
     if fade.row is some(row) and fade.is_running(now) {
-      first = RunningCue { row, elapsed: now - fade.start, length: fade.length, channels: 0 }
+      first = RunningCue { row, elapsed: now - fade.start, length: fade.length }
       edit cue = by_row.get_or_insert(row, first)
       cue.length = max(cue.length, fade.length)
       cue.channels += 1
     }
   }
 
-  by_row.values().sorted_by(cue => -cue.row)
+  waits = @waiting.map(cue => RunningCue {
+    row: cue.row,
+    elapsed: now - cue.fired,
+    length: cue.start - cue.fired,
+  })
+
+  (by_row.values() + waits).sorted_by(cue => -cue.row)
 }

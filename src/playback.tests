@@ -87,6 +87,22 @@ test "a cue is listed until the last channel that it still has lands" {
   expect fired_at(show, [0, 0, 1000]).running_cues(1000).map(cue => cue.length) == [2000]
 }
 
+test "a cue that begins late leaves alone what a later cue has taken, and takes the rest" {
+  show = timed_show([(Timing { up: 2, wait: 4 }, 100, 100), (Timing { up: each(1, 10) }, 20, none)])
+  var playback = fired_at(show, [0, 1000])
+  playback.catch_up(show, 5000)
+  expect playback.fades.map(fade => fade.row) == [1, 0] and playback.stage(5000)[1] == 5000
+  expect playback.stage(11_000) == [2000, 10_000]
+}
+
+test "cues that begin at the same instant do so in the sheet's order" {
+  (wait, second_go) = each((CueTime(1), 1000), (CueTime(0), 2000))
+  show = timed_show([(Timing { up: 0, wait: 2 }, 100, none), (Timing { down: 2, wait }, 0, none)])
+  var playback = fired_at(show, [0, second_go])
+  playback.catch_up(show, 3000)
+  expect playback.stage(3000) == [5000, 0]
+}
+
 type ShortTime = Int where 0 <= it <= 9
 
 // The model keeps no state. It looks back for the last cue that set the channel, and works out

@@ -1,4 +1,5 @@
-// Draws the preview: a bar for each channel, the cue that's standing by and those that are fading.
+// Draws the preview: a bar for each channel, the cue that's standing by and those that are waiting
+// or fading.
 import extra/tui { Color, Frame, Style }
 import ./drawing { align_center, align_left, muted, plain, put_line, strong }
 import ./playback { Fade, Milliseconds, Playback, RunningCue, steps_per_percent }
@@ -101,7 +102,8 @@ fn draw_caption(edit frame: Frame, show: Show, channel: Size, fade: Fade, now: M
   }
 }
 
-// Lists the cues that are fading in the frame's last `rows` rows, with the time that each has left.
+// Lists the cues that are waiting or fading in the frame's last `rows` rows, with the time that
+// each has left of that.
 fn draw_running(edit frame: Frame, show: Show, running: [RunningCue], rows: Size) {
   track = max(frame.columns - 48, 4)
   for index, cue in running.first_items(rows) {
@@ -114,8 +116,13 @@ fn draw_running(edit frame: Frame, show: Show, running: [RunningCue], rows: Size
     progress = "━".repeat(done) + "┈".repeat(track - done)
     tenths = (cue.length - cue.elapsed).ceil_div(100)
     remaining = "{tenths / 10}.{tenths % 10}s".pad_start(7)
-    channels = cue.channels.with_noun("channel", "channels")
+    doing: Text = if cue.channels == 0 {
+      "to wait"
+    } else {
+      cue.channels.with_noun("channel", "channels")
+    }
+
     title = align_left(cue_title(show, cue.row), 24)
-    put_line(edit frame, y, "{title} {progress}{remaining}  {channels}", cue_style(cue.row))
+    put_line(edit frame, y, "{title} {progress}{remaining}  {doing}", cue_style(cue.row))
   }
 }

@@ -1,6 +1,6 @@
 // Reads a drawn screen as a user would, and compares it with the model.
 import extra/tui { Color, Frame, Run, Style }
-import ./model { Preview, Sheet, Times, Version }
+import ./model { Listed, Preview, Sheet, Times, Version }
 
 data Cell { text: Text, color: Color?, is_selected: Bool }
 
@@ -115,6 +115,25 @@ fn bars_of(frame: Frame) -> List<Bar> {
   bars
 }
 
+// A countdown is rounded up to tenths.
+fn countdown(ms: Int) -> Text { "{((F64(ms) / 100.0).ceil() / 10.0).to_fixed(1)}s" }
+
+// At 24 rows, the list has the four lines above the status line.
+fn expect_listed(frame: Frame, sheet: Sheet, cues: [Listed]) {
+  text = frame.text()
+  for index, line in text.lines()[18..22] {
+    if index == 3 and cues.size > 4 {
+      expect line.trim() == "and {cues.size - 3} earlier cues"
+    } else if cues.get(index) is some(cue) {
+      doing: Text = if cue.channels is some(count) { "{count} channel" } else { "to wait" }
+      expect line.starts_with(" Cue {sheet.cues[cue.row].number} ")
+      expect line.contains(" {countdown(cue.ms_left)}  {doing}")
+    } else {
+      expect line.is_blank()
+    }
+  }
+}
+
 // Expects each channel's bar and captions to be the model's, on a screen with room for them all.
 pub fn expect_preview(frame: Frame, sheet: Sheet, preview: Preview, now: Int) {
   standing_by: Text = if sheet.cues.get(preview.next()) is some(cue) {
@@ -124,6 +143,7 @@ pub fn expect_preview(frame: Frame, sheet: Sheet, preview: Preview, now: Int) {
   }
 
   expect frame.text().contains(standing_by)
+  expect_listed(frame, sheet, preview.listed(sheet, now))
 
   bars = bars_of(frame)
   expect bars.size == sheet.channels.size
@@ -131,7 +151,7 @@ pub fn expect_preview(frame: Frame, sheet: Sheet, preview: Preview, now: Int) {
     (hundredths, mover) = preview.channel_at(sheet, channel, now)
     level = F64(hundredths) / 100.0
     expect bar.name == sheet.channels[channel]
-    expect bar.cue == if mover is some(row) { "Q{sheet.cues[row].number}" } else { "" }
+    expect bar.cue == if mover is some((row, _)) { "Q{sheet.cues[row].number}" } else { "" }
 
     // The number is rounded to the nearest whole one, and the height is rounded up.
     slack = 1e-9

@@ -5,7 +5,7 @@ import extra/term_ui as ui
 import extra/tui { Run, Style }
 import ./app { AfterSave, App, FailedSave, Field }
 import ./drawing { muted, strong }
-import ./playback { Playback }
+import ./playback { Milliseconds, Playback }
 import ./preview
 import ./sheet
 import ./show_file
@@ -46,9 +46,14 @@ pub fn screen(edit app: App, path: Path) {
     false
   })
 
+  // This needs no handler, since it does nothing more when it's repeated. It comes first, so that
+  // what's drawn and what a key acts on don't depend on when the last frame was.
+  now = ui.elapsed().ms()
+  app.catch_up(now)
+
   title_line(app, path)
   if app.mode is :previewing(playback) {
-    moving_bars(edit app, playback)
+    moving_bars(edit app, playback, now)
   } else {
     ui.canvas((edit frame) => sheet.draw(edit frame, edit app))
   }
@@ -58,7 +63,7 @@ pub fn screen(edit app: App, path: Path) {
     :browsing => browsing_keys(edit app, path)
     :entering_level(digits) => level_keys(edit app, digits)
     :entering(field) => prompt(edit app, field)
-    :previewing(playback) => preview_keys(edit app, playback.next)
+    :previewing(playback) => preview_keys(edit app, playback.next, now)
     :reading_help => help_dialog(edit app)
     :confirming_quit => quit_dialog(edit app, path)
     :confirming_overwrite(after_save) => overwrite_dialog(edit app, path, after_save)
@@ -130,11 +135,9 @@ fn prompt(edit app: App, field: Field) {
   if ui.is_pressed(:escape) { app.mode = :browsing }
 }
 
-fn moving_bars(edit app: App, playback: Playback) {
-  now = ui.elapsed().ms()
-
+fn moving_bars(edit app: App, playback: Playback, now: Milliseconds) {
   // The timer's only job is to make the view run again.
-  if playback.fades.any(fade => fade.is_running(now)) { _ = ui.every("frame", frame_time) }
+  if not playback.is_idle(now) { _ = ui.every("frame", frame_time) }
   ui.canvas((edit frame) => {
     hidden = app.show.channels.size - preview.visible_channels(app.show.value, frame.columns)
     app.first_bar = min(app.first_bar, hidden)
@@ -142,7 +145,7 @@ fn moving_bars(edit app: App, playback: Playback) {
   })
 }
 
-fn preview_keys(edit app: App, next: Size) {
+fn preview_keys(edit app: App, next: Size, now: Milliseconds) {
   hints([
     ("Space", "GO"),
     ("b", "back a cue"),
@@ -151,7 +154,7 @@ fn preview_keys(edit app: App, next: Size) {
     ("p", "sheet"),
     ("q", "quit"),
   ])
-  if is_typed(' ') { app.fire_next_cue(ui.elapsed().ms()) }
+  if is_typed(' ') { app.fire_next_cue(now) }
   if next > 0 and is_typed('b') { app.preview_from(next - 1) }
   if is_typed('g') { app.preview_from(0) }
   if pressed_move(app) is some((_, channels)) { app.first_bar = max(app.first_bar + channels, 0) }

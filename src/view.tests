@@ -436,6 +436,28 @@ test "a channel goes down if it's above its new level, though on the sheet it ri
   expect editor.levels_of(["Left"], later: 5s) == [60] and not editor.shows("Cue 6 ", "channel")
 }
 
+test "a cue takes no channel until its wait is over, and the next one stands by at once" {
+  var editor = after("jjjjjt2\rw10\rkp ")
+  editor.session.advance(10s)
+  _ = editor.press(" ")
+  names: [Str; 2] = ["Left", "Lamp"]
+  expect editor.levels_of(names, later: 6s) == [46, 0]
+  expect editor.shows("Cue 6 ", " 4.0s  to wait") and editor.shows("Next: ", "Cue 6.5")
+  expect editor.levels_of(names, later: 2s) == [43, 0]
+  expect editor.levels_of(names, later: 3s) == [50, 40]
+  expect editor.levels_of(names, later: 1s) == [60, 80]
+}
+
+test "the screen is redrawn during a wait, though no bar is moving" {
+  expect after("w5\rp ").session.next_timeout() is not none
+}
+
+test "b, g and leaving the preview call off every wait" {
+  (keys, house) = each(("b", 100), ("g", 0), ("pp", 0), ("\x1bp", 0))
+  var editor = after("jw5\rkw9\rp  " + keys)
+  expect editor.session.next_timeout() is none and editor.levels_of(["House"], later: 1m) == [house]
+}
+
 test "a bar's height follows its level, and it's redrawn only while it moves" {
   var editor = after("p "), heights = List<Int>()
   for _ in 0..3 {
@@ -481,7 +503,7 @@ test "the list of keys is whole at 80 by 24" {
 // This show is small, and its levels few, so that random steps often meet the same ones.
 const small_show = `{"channels":["Sun","Lamp","Fire"],"cues":[`
   + `{"number":"1","fade":10,"levels":[50,100,null]},`
-  + `{"number":"2","fade":2,"levels":[null,0,50]},`
+  + `{"number":"2","fade":2,"wait":1.38,"levels":[null,0,50]},`
   + `{"number":"3","fade":0,"levels":[50,null,null]},`
   + `{"number":"4","fade":4,"levels":[null,null,null]},`
   + `{"number":"5","fade":1,"levels":[100,null,0]}]}`
@@ -685,8 +707,9 @@ test "the preview plays an edited show as a model does, and ends at its last loo
     screens.expect_preview(editor.frame(), sheet, played, now)
   }
 
+  // The longest wait and the longest fade take 20 seconds each.
   last_look = sheet.stage_after(sheet.cues.size).map(level => "{level}").join(" ")
-  expect editor.levels_after(20s) == last_look and editor.session.next_timeout() is none
+  expect editor.levels_after(40s) == last_look and editor.session.next_timeout() is none
   _ = editor.press("p")
   expect editor.version() == model.now
 }

@@ -6,7 +6,7 @@ pub const strong = Style { bold: true }
 pub const muted = Style { dim: true }
 
 // A tab becomes a space, because its own width would depend on where the text is put.
-fn shortened(text: Str, width: Size) -> Text { tui.truncate(text.replace("\t", " "), width) }
+pub fn shortened(text: Str, width: Size) -> Text { tui.truncate(text.replace("\t", " "), width) }
 
 // Puts a line of text across the frame. If it's too long, it ends in an ellipsis.
 pub fn put_line(edit frame: Frame, row: Int, text: Str, style: Style) {

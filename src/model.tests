@@ -132,6 +132,18 @@ pub data Preview { first: Int, fired: List<Int> = [] }
 
 pub fn Preview.next(self) -> Int { @first + @fired.size }
 
+// Returns when the next cue is to fire by itself, if it is.
+pub fn Preview.follow_due(self, sheet: Sheet) -> Int? {
+  fired = try @fired.last()
+  if @next() == sheet.cues.size { return none }
+  fired + try sheet.cues[@next() - 1].times.follow
+}
+
+// A follow is nothing but a press of the space bar at the instant that it's due.
+pub fn Preview.run_follows(edit self, sheet: Sheet, now: Int) {
+  while @follow_due(sheet) is some(due) and due <= now { @fired.push(due) }
+}
+
 // Returns a channel's level in hundredths, and the row of the cue that's moving it and when it will
 // land, if one is.
 pub fn Preview.channel_at(self, sheet: Sheet, channel: Int, now: Int) -> (Int, (Int, Int)?) {

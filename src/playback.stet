@@ -52,6 +52,8 @@ pub type Playback {
   pub readonly next: Size,
   // These are in the order that they'll begin.
   pub readonly waiting: List<WaitingCue> = [],
+  // When the cue that's standing by will fire by itself, if a follow is counting down.
+  pub readonly follow_at: Milliseconds? = none,
 }
 
 // The last row at or above this one whose cue sets the channel, or -1 if there's none.
@@ -84,7 +86,8 @@ pub spec fn Playback.rests_at(self, show: Show, now: Milliseconds) -> Bool {
 // Stands by for the cue in this row, with the stage as the cues above it leave it.
 pub fn Playback.new(show: Show, row: Size) -> Playback {
   require row <= show.cues.size
-  claim result.next == row and result.waiting.is_empty() and result.heads_for_the_look(show)
+  claim result.next == row and result.heads_for_the_look(show)
+  claim result.waiting.is_empty() and result.follow_at is none
 
   // Each channel is already there, and stays at rest until a cue is fired.
   claim every now: Milliseconds { result.rests_at(show, now) }
@@ -97,22 +100,53 @@ pub fn Playback.new(show: Show, row: Size) -> Playback {
   Playback { fades, next: row }
 }
 
-// Fires the cue that's standing by. It begins at once unless it has a wait.
+// Fires the cue that's standing by, in place of any follow that's counting down. It begins at once
+// unless it has a wait.
 pub fn Playback.fire(edit self, show: Show, now: Milliseconds) {
   require @next < show.cues.size and @fades.size == show.channels.size
+  require now <= (@follow_at else now)  // The caller has to catch up first.
 
   claim @next == old @next + 1 and @fades.size == old @fades.size
   claim if (old self).heads_for_the_look(show) { @heads_for_the_look(show) }
 
-  start = now + milliseconds(show.cues[@next].timing.wait)
+  // Its own follow counts from now, whatever its other times. The last cue's does nothing.
+  claim if show.cues[old @next].timing.follow is some(follow) and @next < show.cues.size {
+    @follow_at is some(due) and due == now + 10 * follow.units
+  } else {
+    @follow_at is none
+  }
+
+  timing = show.cues[@next].timing
+  start = now + milliseconds(timing.wait)
   place = @waiting.partition_point(cue => cue.start <= start)
   @waiting.insert(place, WaitingCue { row: @next, fired: now, start })
   @next += 1
-  @catch_up(show, now)
+  @follow_at = if @next < show.cues.size {
+    timing.follow.map(time => now + milliseconds(time))
+  } else {
+    none
+  }
+
+  @begin_due(show, now)
 }
 
-// Begins each cue whose wait is over, at the instant that it ended, however late this is called.
+// Plays what has come due by now, each thing at its own instant, however late this is called.
 pub fn Playback.catch_up(edit self, show: Show, now: Milliseconds) {
+  claim if (old self).heads_for_the_look(show) { @heads_for_the_look(show) }
+
+  // It fires a cue just as the space bar does, at the instant that a follow was due.
+  claim before Playback.fire(playback, _, at) { playback.follow_at == at and at <= now }
+
+  // Nothing is left overdue.
+  claim if @follow_at is some(due) { due > now }
+  claim every cue in @waiting { cue.start > now }
+
+  while @follow_at is some(due) and due <= now { @fire(show, due) }
+  @begin_due(show, now)
+}
+
+// Begins each cue whose wait is over.
+fn Playback.begin_due(edit self, show: Show, now: Milliseconds) {
   claim @next == old @next and @fades.size == old @fades.size
   claim @waiting == (old @waiting).filter(cue => cue.start > now)
   claim if (old self).heads_for_the_look(show) { @heads_for_the_look(show) }
@@ -163,9 +197,9 @@ fn Playback.begin_first(edit self, show: Show) {
   }
 }
 
-// Whether nothing will change until a cue is fired.
+// Whether nothing will change until a cue is fired by hand.
 pub fn Playback.is_idle(self, now: Milliseconds) -> Bool {
-  @waiting.is_empty() and not @fades.any(fade => fade.is_running(now))
+  @waiting.is_empty() and @follow_at is none and not @fades.any(fade => fade.is_running(now))
 }
 
 // A new playback heads for the sheet's look, and firing and beginning cues keep that so. So however

@@ -1,3 +1,4 @@
+import ./model { Preview, Sheet }
 import ./timing { CueTime, Timing }
 
 // Each cue is its fade time, and its levels for two channels.
@@ -131,4 +132,52 @@ test "overlapping fades match a model" (cues: List<(ShortTime, ShortTime, Level?
       expect error.abs() < F64(fired.size)
     }
   }
+}
+
+// Times are few and whole, so that things often happen at the same instant.
+type Beats = Int where 0 <= it <= 4
+data DrawnCue { up: Beats, down: Beats, wait: Beats, follow: Beats?, sun: Level?, lamp: Level? }
+type DrawnCues = List<DrawnCue> where it.size <= 12
+data Glance { pause: Beats, presses_space: Bool }
+
+fn seconds_in(beats: Beats) -> CueTime { CueTime.units(beats * 100) }
+
+fn drawn_show(cues: DrawnCues) -> Show {
+  timed_show(cues.map(cue => {
+    timing = Timing {
+      up: seconds_in(cue.up),
+      down: seconds_in(cue.down),
+      wait: seconds_in(cue.wait),
+      follow: cue.follow.map(beats => seconds_in(beats)),
+    }
+
+    (timing, cue.sun, cue.lamp)
+  }))
+}
+
+test "waits and follows match a model, whenever the screen is drawn" (
+  cues: DrawnCues,
+  glances: List<Glance>,
+) {
+  show = drawn_show(cues)
+  sheet = Sheet.of(show)
+  var playback = Playback.new(show, 0), played = Preview { first: 0 }, now = 0
+  for glance in glances {
+    now += glance.pause * 500
+    playback.catch_up(show, now)
+    played.run_follows(sheet, now)
+    expect playback.next == played.next()
+    expect playback.stage(now) == [0, 1].map(channel => played.channel_at(sheet, channel, now).0)
+    expect playback.running_cues(now).map(cue => (Int(cue.row), cue.length - cue.elapsed))
+      == played.listed(sheet, now).map(cue => (cue.row, cue.ms_left))
+    if glance.presses_space and playback.next < show.cues.size {
+      playback.fire(show, now)
+      played.fired.push(now)
+    }
+  }
+
+  now += 60_000
+  playback.catch_up(show, now)
+  expect playback.is_idle(now)
+  expect playback.stage(now) == sheet.stage_after(playback.next).map(level => level * 100)
 }

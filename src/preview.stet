@@ -1,7 +1,7 @@
 // Draws the preview: a bar for each channel, the cue that's standing by and those that are waiting
 // or fading.
 import extra/tui { Color, Frame, Style }
-import ./drawing { align_center, align_left, muted, plain, put_line, strong }
+import ./drawing { align_center, align_left, muted, plain, put_line, shortened, strong }
 import ./playback { Fade, Milliseconds, Playback, RunningCue, steps_per_percent }
 import ./show { Show }
 
@@ -15,6 +15,9 @@ const axis_width = 5
 const min_slot_width = 4
 const max_slot_width = 14
 const caption_rows = 5
+
+// This is room to name the current cue, and the next one by its number.
+const min_width_for_both_cues = 52
 
 // Returns how many bars fit in this many columns.
 pub fn visible_channels(show: Show, columns: Size) -> Size {
@@ -33,7 +36,7 @@ pub fn draw(
   count = visible_channels(show, frame.columns)
   slot = ((frame.columns - axis_width - 1) / count).clamp(min_slot_width, max_slot_width)
 
-  put_line(edit frame, 0, describe_position(show, playback), strong)
+  put_line(edit frame, 0, describe_position(show, playback, now, frame.columns - 1), strong)
   frame.put(1, 2, "100", muted)
   frame.put(3, height + 2, "0", muted)
   for offset in 0..count {
@@ -62,11 +65,24 @@ fn cue_title(show: Show, row: Size) -> Text {
   "Cue {show.cues[row].number} {show.cues[row].label}".trim()
 }
 
-fn describe_position(show: Show, playback: Playback) -> Text {
+fn time_left(time: Milliseconds) -> Text {
+  tenths = time.ceil_div(100)
+  "{tenths / 10}.{tenths % 10}s"
+}
+
+fn describe_position(show: Show, playback: Playback, now: Milliseconds, width: Int) -> Text {
   next = playback.next
-  current: Text = if next == 0 { "Top of the show" } else { cue_title(show, next - 1) }
-  cue = show.cues.get(next) else return "Now: {align_left(current, 28)} End of the show"
-  "Now: {align_left(current, 28)} Next: {cue_title(show, next)} ({cue.timing.text_of(:fade)}s)"
+  title: Text = if next == 0 { "Top of the show" } else { cue_title(show, next - 1) }
+  current = "Now: {align_left(title, 28)}"
+  cue = show.cues.get(next) else return "{current} End of the show"
+  standing_by = "Next: {cue_title(show, next)} ({cue.timing.text_of(:fade)}s)"
+  both = "{current} {standing_by}"
+  due = playback.follow_at else return both
+
+  // The cues make room for the countdown, which would otherwise be the first thing to be cut off.
+  countdown = " fires in {time_left(due - now)}"
+  room = max(width - countdown.size, 0)
+  shortened(if room >= min_width_for_both_cues { both } else { standing_by }, room) + countdown
 }
 
 // Draws a bar in the top `height` rows, to the nearest eighth of a row that's not below its level.
@@ -114,8 +130,7 @@ fn draw_running(edit frame: Frame, show: Show, running: [RunningCue], rows: Size
 
     done = track * cue.elapsed / cue.length
     progress = "━".repeat(done) + "┈".repeat(track - done)
-    tenths = (cue.length - cue.elapsed).ceil_div(100)
-    remaining = "{tenths / 10}.{tenths % 10}s".pad_start(7)
+    remaining = time_left(cue.length - cue.elapsed).pad_start(7)
     doing: Text = if cue.channels == 0 {
       "to wait"
     } else {

@@ -142,7 +142,10 @@ pub fn expect_preview(frame: Frame, sheet: Sheet, preview: Preview, now: Int) {
     "End of the show"
   }
 
-  expect frame.text().contains(standing_by)
+  position = copy frame.text().lines()[1]
+  expect position.contains(standing_by)
+  expect position.cut_text(" fires in ").1
+    == preview.follow_due(sheet).map(due => countdown(due - now))
   expect_listed(frame, sheet, preview.listed(sheet, now))
 
   bars = bars_of(frame)

@@ -458,6 +458,86 @@ test "b, g and leaving the preview call off every wait" {
   expect editor.session.next_timeout() is none and editor.levels_of(["House"], later: 1m) == [house]
 }
 
+test "a follow counts from when its cue is fired, so the next cue may begin first" {
+  var editor = after("jjw4\rF1\rp ")
+  names: [Str; 2] = ["House", "Cyc"]
+  expect editor.levels_of(names, later: 999ms) == [50, 30]
+    and editor.shows("Next: Cue 4 ", "fires in 0.1s")
+  expect editor.levels_of(names, later: 1ms) == [50, 30]
+    and editor.shows("Now: Cue 4 ", "Next: Cue 5 ")
+  expect editor.levels_of(names, later: 3s) == [50, 66]
+  expect editor.levels_of(names, later: 1500ms) == [25, 84]
+  expect editor.levels_of(names, later: each(1500ms, 1h)) == [0, 90]
+  expect editor.shows("Now: Cue 4 ", "Next: Cue 5 ")
+}
+
+// These keys give cue 8 a follow of 0 and cue 9 a follow of 3, and leave the cursor on cue 8.
+const lightning = "jjjjjjjjF0\rjF3\rk"
+
+test "follows chain, and keep exact time though the screen is drawn late" {
+  var editor = after("{lightning}p ")
+  expect editor.levels_of(["Flash"], later: 0s) == [100]
+  expect editor.levels_of(["Flash"], later: 400ms) == [50]
+  expect editor.levels_of(["Flash"], later: 400ms) == [0]
+  expect editor.shows("Now: Cue 9 ", "Next: Cue 10 The stranger (2s) fires in 2.2s")
+  expect editor.session.next_timeout() is not none
+  expect editor.levels_of(["Door"], later: 3200ms) == [45]
+  expect editor.levels_of(["Door"], later: 6s) == [90]
+    and editor.shows("Now: Cue 10 ", "Next: Cue 11 ")
+}
+
+test "the space bar takes the place of a follow that's counting down" {
+  var editor = after("{lightning}p ")
+  editor.session.advance(1s)
+  _ = editor.press(" ")
+  expect editor.levels_of(["Door"], later: 1s) == [45]
+  expect editor.levels_of(["Lamp"], later: 8s) == [80]
+    and editor.shows("Now: Cue 10 ", "Next: Cue 11 ")
+}
+
+test "a follow that's due fires before a key is read, though it hasn't been drawn yet" {
+  var editor = after("{lightning}p ")
+  editor.session.advance(each(3s, 4s))
+  (key, standing_by) = each((" ", "Next: Cue 12 "), ("b", "Next: Cue 10 "))
+  expect editor.press(key).contains(standing_by)
+}
+
+test "after b, g or p, nothing fires by itself, even if the cue above has a follow" {
+  var editor = after("{lightning}p ")
+  editor.session.advance(1s)
+  (keys, next, flash) = each(("b", 9, 100), ("g", 1, 0), ("pp", 8, 0), ("pjp", 9, 100))
+  _ = editor.press(keys)
+  expect editor.levels_of(["Flash", "Door"], later: 9s) == [flash, 0]
+  expect editor.shows("Now: ", "Next: Cue {next} ") and editor.session.next_timeout() is none
+}
+
+test "the last cue's follow does nothing" {
+  var editor = after("GF{each(0, 60)}\rp ")
+  expect editor.levels_of(["House"], later: 6s) == [100] and editor.session.next_timeout() is none
+  expect editor.shows("Cue 15", "End of the show") and not editor.press("").contains("last cue")
+}
+
+test "a follow fires a cue that was inserted after it, in a show that's opened again" {
+  expect after("jjjjjjjjt0/2\rw0.25\rF0\risq").session.has_quit()
+  show = show_file.load("show.json") else panic("it wasn't saved")
+  var editor = Editor { app: App.new(show), session: ui.Session.new((80, 24)) }
+  expect editor.press("jjjjjjjjp ").contains("Next: Cue 9 ")
+  expect editor.levels_of(["Flash"], later: 249ms) == [0]
+  expect editor.levels_of(["Flash"], later: 1ms) == [100]
+}
+
+test "a follow fires the cue after one that's deleted, whose own follow goes with it" {
+  var editor = after("{lightning}{each("", "c")}jdkp ")
+  expect editor.levels_of(["Door"], later: 1s) == [45]
+  expect editor.levels_of(["Lamp"], later: 1m) == [80]
+}
+
+test "a follow's countdown stays in sight, beside a long label or on a narrow screen" {
+  var editor = after("F1440:00\rjn{"!".repeat(80)}\rkp ")
+  editor.session.resize((each(30..=100), 24))
+  expect editor.shows("Next: Cue", "… fires in 86400.0s")
+}
+
 test "a bar's height follows its level, and it's redrawn only while it moves" {
   var editor = after("p "), heights = List<Int>()
   for _ in 0..3 {
@@ -503,7 +583,7 @@ test "the list of keys is whole at 80 by 24" {
 // This show is small, and its levels few, so that random steps often meet the same ones.
 const small_show = `{"channels":["Sun","Lamp","Fire"],"cues":[`
   + `{"number":"1","fade":10,"levels":[50,100,null]},`
-  + `{"number":"2","fade":2,"wait":1.38,"levels":[null,0,50]},`
+  + `{"number":"2","fade":2,"wait":1.38,"follow":0.46,"levels":[null,0,50]},`
   + `{"number":"3","fade":0,"levels":[50,null,null]},`
   + `{"number":"4","fade":4,"levels":[null,null,null]},`
   + `{"number":"5","fade":1,"levels":[100,null,0]}]}`
@@ -666,7 +746,7 @@ test "keys do to the show and its sheet what they do to a model" (row: SmallRow,
 }
 
 type Pause = Int where 0 <= it <= 12
-type PreviewStep = go(Pause) | back | top | try_to_edit
+type PreviewStep = go(Pause) | watch(Pause) | back | top | try_to_edit
 type FewSteps = List<Step> where it.size <= 10
 type PreviewSteps = List<PreviewStep> where it.size <= 12
 
@@ -689,9 +769,14 @@ test "the preview plays an edited show as a model does, and ends at its last loo
       :go(pause) => {
         _ = editor.press(" ")
         if played.next() < sheet.cues.size { played.fired.push(now) }
+        played.run_follows(sheet, now)
         screens.expect_preview(editor.frame(), sheet, played, now)
         editor.session.advance(Duration.from_ms(pause * 230))
         now += pause * 230
+      }
+      :watch(pause) => {
+        editor.session.advance(Duration.from_ms(pause * 2500))
+        now += pause * 2500
       }
       :back => {
         _ = editor.press("b")
@@ -701,9 +786,10 @@ test "the preview plays an edited show as a model does, and ends at its last loo
         _ = editor.press("g")
         played = Preview { first: 0 }
       }
-      :try_to_edit => _ = editor.press("fzx+-idauU7\r")
+      :try_to_edit => _ = editor.press("fzx+-idauUwF7\r")
     }
 
+    played.run_follows(sheet, now)
     screens.expect_preview(editor.frame(), sheet, played, now)
   }
 

@@ -54,11 +54,12 @@ fn session(file: Str, steps: [(Str, Str)]) {
   editor.quit()
 }
 
-// A thousand cues for 512 channels, whose levels all carry from the first cue.
-fn large_show() -> Text {
+// A thousand cues for 512 channels. Each row gives its cue's times, as JSON fields, and the entry
+// that it has for every channel.
+fn large_show(times_and_level: fn(Size) -> (Text, Text)) -> Text {
   cues = List.filled_by(1000, row => {
-    level: Text = if row == 0 { "42" } else { "null" }
-    "\{\"number\":\"{row + 1}\",\"levels\":[{List.filled(512, level).join(",")}]}"
+    (times, level) = times_and_level(row)
+    "\{\"number\":\"{row + 1}\",{times}\"levels\":[{List.filled(512, level).join(",")}]}"
   })
 
   names = List.filled_by(512, channel => "\"D{channel + 1}\"")
@@ -100,6 +101,17 @@ fn check_missing_folder() {
   }
 }
 
+// One press of the space bar has to play each of these to the end, by the real clock.
+fn check_waits_and_follows() {
+  session("timed.json", [("ft0.1/0.2\rw0.2\rF0:00.5\ri61\rt9/0.1\rs", "Saved.")])
+  session("timed.json", [("", "0.1/0.2s 0.2s   0.5s"), ("p ", "End of the show"), ("", " 61 ")])
+
+  // Every cue is waiting at once, and every one sets every channel.
+  times = `"fade":0,"wait":0.5,"follow":0,`
+  io.save("work/timed.json", large_show(row => (times, "{row % 100}")))
+  session("timed.json", [("p ", "End of the show"), ("", " 99 ")])
+}
+
 fn main() {
   io.make_folders("work")
   session("show.json", [
@@ -111,8 +123,9 @@ fn main() {
   session("show.json", [("j", "Channel 1 at 0, set in this cue")])
   check_links()
   check_missing_folder()
+  check_waits_and_follows()
 
-  io.save("work/show.json", large_show())
+  io.save("work/show.json", large_show(row => ("", if row == 0 { "42" } else { "null" })))
   session("show.json", [
     ("G", "at 42, carried from cue 1"),
     ("gcdG", "at 42, carried from cue 2"),

@@ -39,9 +39,13 @@ fn time_text(timing: Timing, part: Part) -> Text {
 
 // Returns a column for each kind of time that the show uses, which fits the longest of them.
 fn time_columns_for(show: Show) -> List<TimeColumn> {
+  // This runs for every frame, and even a long show has few different times to measure.
+  var timings = Set<Timing>()
+  for cue in show.cues { timings.add(cue.timing) }
+
   Part.all.filter_map(part => {
     var longest = 0
-    for cue in show.cues { longest = max(longest, time_text(cue.timing, part).size) }
+    for timing in timings { longest = max(longest, time_text(timing, part).size) }
     if longest == 0 { return none }
     TimeColumn { part, width: 1 + max(longest, part.heading.size) }
   })

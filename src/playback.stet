@@ -45,19 +45,34 @@ pub fn Fade.intensity(self, now: Milliseconds) -> Intensity {
 // A cue that has been fired, and will begin its fades at `start`.
 pub data WaitingCue { row: Size, fired: Milliseconds, start: Milliseconds }
 
+spec fn WaitingCue.begins_before(self, other: WaitingCue) -> Bool {
+  @start < other.start or (@start == other.start and @row < other.row)
+}
+
 pub type Playback {
   // There's one for each channel.
   pub readonly fades: List<Fade>,
   // The row of the cue that's standing by, which is past the last row at the end of the show.
   pub readonly next: Size,
-  // These are in the order that they'll begin.
   pub readonly waiting: List<WaitingCue> = [],
   // When the cue that's standing by will fire by itself, if a follow is counting down.
   pub readonly follow_at: Milliseconds? = none,
 }
+  claim every cue in @waiting { cue.row < @next }
+
+  // Cues begin in the order that their waits end, and at the same instant in the sheet's order.
+  claim every later in 0..@waiting.size {
+    every sooner in 0..later { @waiting[sooner].begins_before(@waiting[later]) }
+  }
 
 // The last row at or above this one whose cue sets the channel, or -1 if there's none.
 spec fn last_to_set(show: Show, row: Int, channel: Int) -> Int {
+  claim -1 <= result <= max(row, -1)
+  claim every later in result + 1..=row { show.entry(later, channel) is none }
+  claim if result >= 0 and row < show.cues.size {
+    show.entry(result, channel) is some(level) and level == show.look(row, channel)
+  }
+
   if row < 0 { return -1 }
   if show.entry(row, channel) is none { last_to_set(show, row - 1, channel) } else { row }
 }
@@ -80,6 +95,32 @@ pub spec fn Playback.rests_at(self, show: Show, now: Milliseconds) -> Bool {
   every channel, fade in @fades {
     not fade.is_running(now)
       and fade.intensity(now) == show.look(@next - 1, channel) * steps_per_percent
+  }
+}
+
+// Whether each channel is with the cue that had it before, or with one that's later on the sheet.
+spec fn Playback.gives_nothing_back(self, before: Playback) -> Bool {
+  @fades.size == before.fades.size
+    and every channel, fade in @fades { (fade.row else -1) >= (before.fades[channel].row else -1) }
+}
+
+// Whether the cue in this row has taken each channel that it sets from where that was at `start`,
+// unless a later cue had it, and has left the other fades be.
+spec fn Playback.has_begun(self, before: Playback, show: Show, row: Size, start: Int) -> Bool {
+  timing = show.cues[row].timing
+  @fades.size == before.fades.size and every channel, fade in @fades {
+    earlier = before.fades[channel]
+    if show.entry(row, channel) is some(level) and (earlier.row else -1) <= row {
+      fade.start == start
+        and fade.from == earlier.intensity(fade.start)
+        and fade.to == level
+        and fade.length
+          == 10
+            * (if level * steps_per_percent < fade.from { timing.down } else { timing.up }).units
+        and fade.row == row
+    } else {
+      fade == earlier
+    }
   }
 }
 
@@ -106,8 +147,24 @@ pub fn Playback.fire(edit self, show: Show, now: Milliseconds) {
   require @next < show.cues.size and @fades.size == show.channels.size
   require now <= (@follow_at else now)  // The caller has to catch up first.
 
-  claim @next == old @next + 1 and @fades.size == old @fades.size
+  claim @next == old @next + 1 and @gives_nothing_back(old self)
   claim if (old self).heads_for_the_look(show) { @heads_for_the_look(show) }
+
+  // The cues that were waiting go on doing so until their time.
+  claim every cue in old @waiting { cue.start <= now or @waiting.has(cue) }
+
+  // With a wait, it takes no channel yet.
+  spec wait = 10 * show.cues[old @next].timing.wait.units
+  claim if every cue in old @waiting { cue.start > now } {
+    if wait == 0 {
+      @has_begun(old self, show, old @next, now) and @waiting == old @waiting
+    } else {
+      @fades == old @fades
+        and @waiting.size == old @waiting.size + 1
+        and every cue in old @waiting { @waiting.has(cue) }
+        and any cue in @waiting { cue.row == old @next and cue.start == now + wait }
+    }
+  }
 
   // Its own follow counts from now, whatever its other times. The last cue's does nothing.
   claim if show.cues[old @next].timing.follow is some(follow) and @next < show.cues.size {
@@ -132,26 +189,55 @@ pub fn Playback.fire(edit self, show: Show, now: Milliseconds) {
 
 // Plays what has come due by now, each thing at its own instant, however late this is called.
 pub fn Playback.catch_up(edit self, show: Show, now: Milliseconds) {
+  claim @gives_nothing_back(old self)
   claim if (old self).heads_for_the_look(show) { @heads_for_the_look(show) }
 
   // It fires a cue just as the space bar does, at the instant that a follow was due.
   claim before Playback.fire(playback, _, at) { playback.follow_at == at and at <= now }
+  claim @next == old @next + Playback.fire.calls.size
 
-  // Nothing is left overdue.
+  // Nothing is left overdue, and no wait is cut short.
   claim if @follow_at is some(due) { due > now }
   claim every cue in @waiting { cue.start > now }
+  claim every cue in old @waiting { cue.start <= now or @waiting.has(cue) }
 
   while @follow_at is some(due) and due <= now { @fire(show, due) }
   @begin_due(show, now)
 }
 
+// Whether the fades are as they should be, if no more than one cue has stopped waiting.
+spec fn Playback.reflects_a_lone_start(self, before: Playback, show: Show) -> Bool {
+  match before.waiting.size - @waiting.size {
+    0 => @fades == before.fades
+    1 => @has_begun(before, show, before.waiting[0].row, before.waiting[0].start)
+    else => true
+  }
+}
+
 // Begins each cue whose wait is over.
 fn Playback.begin_due(edit self, show: Show, now: Milliseconds) {
-  claim @next == old @next and @fades.size == old @fades.size
-  claim @waiting == (old @waiting).filter(cue => cue.start > now)
+  claim @next == old @next and @follow_at == old @follow_at and @gives_nothing_back(old self)
+  claim @waiting == (old @waiting).last_items(@waiting.size)
+  claim every at, cue in old @waiting {
+    (cue.start <= now) == (at < old @waiting.size - @waiting.size)
+  }
+
   claim if (old self).heads_for_the_look(show) { @heads_for_the_look(show) }
 
-  while @waiting.first() is some(cue) and cue.start <= now { @begin_first(show) }
+  // This is what `fire` needs to know about the fades.
+  claim @reflects_a_lone_start(old self, show)
+
+  while @waiting.first() is some(cue) and cue.start <= now {
+    invariant @waiting.size <= old @waiting.size
+    invariant @waiting == (old @waiting)[old @waiting.size - @waiting.size..]
+    invariant every begun in (old @waiting)[..old @waiting.size - @waiting.size] {
+      begun.start <= now
+    }
+
+    invariant @reflects_a_lone_start(old self, show)
+
+    @begin_first(show)
+  }
 }
 
 // Begins the fades of the first cue that's waiting.
@@ -161,23 +247,9 @@ fn Playback.begin_first(edit self, show: Show) {
   spec begun = (old @waiting)[0]
   spec timing = show.cues[begun.row].timing
 
-  // The cue takes each channel that it sets from where that is as it begins, unless a later cue has
-  // it. It leaves the other fades be.
-  claim @fades.size == old @fades.size
-  claim every channel, fade in @fades {
-    earlier = (old @fades)[channel]
-    if show.entry(begun.row, channel) is some(level) and (earlier.row else -1) <= begun.row {
-      fade.from == earlier.intensity(begun.start)
-        and fade.to == level
-        and fade.start == begun.start
-        and fade.length
-          == 10
-            * (if level * steps_per_percent < fade.from { timing.down } else { timing.up }).units
-        and fade.row == begun.row
-    } else {
-      fade == earlier
-    }
-  }
+  claim @has_begun(old self, show, begun.row, begun.start) and @gives_nothing_back(old self)
+  claim @waiting == (old @waiting)[1..]
+  claim if (old self).heads_for_the_look(show) { @heads_for_the_look(show) }
 
   // No light jumps, unless the cue has a time of zero.
   claim if timing.up > 0 and timing.down > 0 {

@@ -227,17 +227,7 @@ fn Playback.begin_due(edit self, show: Show, now: Milliseconds) {
   // This is what `fire` needs to know about the fades.
   claim @reflects_a_lone_start(old self, show)
 
-  while @waiting.first() is some(cue) and cue.start <= now {
-    invariant @waiting.size <= old @waiting.size
-    invariant @waiting == (old @waiting)[old @waiting.size - @waiting.size..]
-    invariant every begun in (old @waiting)[..old @waiting.size - @waiting.size] {
-      begun.start <= now
-    }
-
-    invariant @reflects_a_lone_start(old self, show)
-
-    @begin_first(show)
-  }
+  while @waiting.first() is some(cue) and cue.start <= now { @begin_first(show) }
 }
 
 // Begins the fades of the first cue that's waiting.

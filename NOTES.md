@@ -68,6 +68,7 @@ None.
   fires until Space.
 - A fading cue is listed until the last channel that it still has lands. Waiting cues share that
   list, which has the latest cues first, and counts those that don't fit.
+- A follow's countdown stays in sight. The cues' names are shortened or left out to make room for it.
 - The sheet has a column for waits, or for follows, only if some cue has one. Times take room from
   the channels until one is left. After that, a row whose times don't all fit ends in an ellipsis.
 

@@ -10,12 +10,14 @@ preview plays overlapping fades as moving bars.
 Levels that a cue sets are bold yellow, and carried ones are cyan. A `0` is a zero that the cue sets,
 and a `·` is a channel that was already dark.
 
-Two things to try in the sample:
+Three things to try in the sample:
 - Move down to cue 5, the slow sunset, and press `p`. Press Space, and then again every few seconds.
   The lamp, the fire and the moon each take their channels while the sun goes on setting. A moving
   bar has its cue's color, and a dashed line where it's heading.
 - Back on the sheet, move to House in cue 4, press `c`, and type `40` and Enter. Cue 5 gets the `0`
   that keeps the rest of the show as it was.
+- On cue 8, the lightning, press `F`, and type `0` and Enter. In the preview, one Space now gives
+  both the flash and its fading away.
 
 Two things to know about a change for this cue only:
 - The last cue has no next cue to put things back, so a change there carries into a cue that's added
@@ -33,7 +35,9 @@ Two things to know about a change for this cue only:
 | `f` `z` `+` `-` | Full, zero, up 5, down 5 |
 | `x` or Delete | Leave the level blank |
 | `c` | Switch between carry forward and this cue only |
-| `t` | Set the cue's fade time, in seconds |
+| `t` | Set the cue's fade time, or its up and down times as `4/10` |
+| `w` | Set its wait. `0` is no wait |
+| `F` | Set its follow. `off` removes it, and `0` fires the next cue at once |
 | `n` `N` | Label the cue, name the channel |
 | `i` `I` `d` | Insert a cue below, insert one above, delete this one |
 | `a` | Add a channel |
@@ -48,10 +52,27 @@ Two things to know about a change for this cue only:
 | left, right | Scroll, if the channels don't all fit |
 | `p` or Esc | Return to the sheet |
 
+## Times
+
+A time is from 0 to 86,400 seconds, in hundredths. Type it as seconds, such as `2.5`, or as minutes
+and seconds, such as `1:02.5`. The sheet shows seconds.
+
+- **Up and down.** A channel takes the down time if its new level is below where it actually is as
+  the cue begins. Otherwise it takes the up time.
+- **Wait.** A fired cue begins once its wait is over, though the next cue stands by at once. It then
+  leaves alone any channel that a later cue has taken in the meantime.
+- **Follow.** The next cue fires by itself that long after this one was fired. Space during the
+  countdown fires it now instead.
+
+`b`, `g` and leaving the preview call off every wait and follow.
+
 ## Files
 
 A show is JSON, like [src/sample.json](src/sample.json). Each cue has a level for each channel, with
-`null` for a blank. If Ctrl-C or a closed terminal ends the editor, any unsaved work goes to a new
+`null` for a blank. `fade` is its up time, and its down time too unless it has a `down`. It has a
+`wait` or a `follow` only if it uses one.
+
+If Ctrl-C or a closed terminal ends the editor, any unsaved work goes to a new
 `unsaved-show-N.json` in the working folder, which opens like any other show. If it can't be written
 there, it goes in `~/unsaved-shows`.
 
@@ -72,23 +93,36 @@ Each proof is about a call that returns, so none of them rules out a panic.
   level only where the wrong one would carry into it. That keeps the looks, and not the fades, since
   the next cue then takes that channel over. With carry forward, no other cue is given anything.
 - An inserted cue is blank, and every other cue keeps its look, number, label and time.
-- Setting a fade time, labeling a cue and naming a channel each change that one thing. An added
+- Setting a cue's times, labeling a cue and naming a channel each change that one thing. An added
   channel is blank in every cue, and the rest of the show is as it was.
+- Reading an answer for the fade times, the wait or the follow leaves the other two as they were.
 - The JSON that's written for a show reads back as the same show.
 
 **The preview**
-- It starts at rest, with the look of the cue above the one that's standing by.
-- A fired cue takes each channel that it sets from where it is at that instant, and leaves the other
-  fades as they are. No level jumps as it's fired, unless its time is zero.
+- It starts at rest, with the look of the cue above the one that's standing by, and with no wait or
+  follow under way.
+- A cue that begins takes each channel that it sets from where it is at that instant, unless a later
+  cue has it, and leaves the other fades as they are. A channel that's above its new level gets the
+  down time, and any other the up time. No level jumps, unless one of those times is zero.
+- If the preview is up to date, a fired cue with no wait begins at once. One with a wait takes
+  nothing, and is due when that's over. Waiting cues are kept in the order that they're due, and in
+  the sheet's order at a tie.
+- A follow is due that long after its cue was fired, and the last cue's never is. Firing the next
+  cue sooner calls it off.
+- Bringing the preview up to date leaves no wait or follow overdue, and cuts no wait short. It fires
+  a cue only by the call that Space makes, with the time at which a follow was due. That call moves
+  on by exactly one cue.
+- Once a cue has taken a channel, no earlier cue takes it back.
 - A fade moves at an even rate, to within 0.01%. It never overshoots, and is at its level once its
   time is up.
-- Whenever the cues are fired, each channel is heading for the sheet's level in the last one fired,
-  and is there once the fades have had their time. Starting it and firing cues don't change the
-  show.
+- Whenever the cues are fired, and whatever their times, each channel is at the sheet's level in the
+  last one fired once no cue is waiting and the fades have had their time. Starting the preview and
+  playing cues don't change the show.
 
 **The editor**
 - Setting a level and deleting a cue act at the cursor, and reach as far as the cue-only switch
   says. The cursor is always on the sheet.
+- Entering a time changes no cue but the one at the cursor, whatever that switch says.
 - Each change to the show is one step for undo. Undo and redo bring back the show and the cursor,
   one step at a time.
 - The editor's own ways to quit leave unsaved changes unwritten only after the answer `n`.
@@ -104,10 +138,13 @@ Each proof is about a call that returns, so none of them rules out a panic.
 - Which key does what, reading what's typed, which cue or channel gets a time or a name, and the
   clock that the preview is given. Generated keys are compared with a plain model, in
   [src/model.tests](src/model.tests), which also checks that no key edits the show in the preview.
-- The drawing. After each generated step, the sheet's levels, colors and cursor, or the preview's
-  bars and captions, are compared with that model. Generated widths and names check that no number
-  is cut short without an ellipsis. The status line, the list of running cues and scrolling the
-  preview have only examples.
+- That the preview is brought up to date before each frame and each key, and that the levels are the
+  same however late that is, even if several cues began in between. Generated waits, follows and
+  pauses are compared with that model.
+- The drawing. After each generated step, the sheet's times, levels, colors and cursor, or the
+  preview's bars, captions, list of cues and countdowns, are compared with that model. Generated
+  widths, names and times check that no number is cut short or left out without an ellipsis. The
+  status line and scrolling the preview have only examples.
 - Choosing and comparing cue numbers. The cues are proved to stay in order, but by that comparison.
 - Which answers lead to a quit, that Esc calls it off, the exit code, and what's said about a failed
   save or a copy. Generated answers, outside changes and refused writes are compared with a model,
@@ -117,5 +154,5 @@ Each proof is about a call that returns, so none of them rules out a panic.
   editors at once, links, and the rescue copy after Ctrl-C or a closed terminal, even if more
   signals follow or a call to the disk fails.
 
-The ranges of levels and fade times, and the spelling of cue numbers, are checked at run time as
+The ranges of levels and times, and the spelling of cue numbers, are checked at run time as
 they're typed or read from a file.

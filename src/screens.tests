@@ -37,6 +37,15 @@ fn times_under(heading_line: Str, line: Str) -> List<(Text, Text)> {
   found
 }
 
+// Whether a text ends in a space, some but not all of `whole`, and an ellipsis.
+fn ends_cut_short(text: Str, whole: Str) -> Bool {
+  for kept in 1..whole.size {
+    if text.ends_with(" {whole[..kept]}…") { return true }
+  }
+
+  false
+}
+
 // Expects each cell that's in view to have the right level and color for the cue beside it and the
 // channel above it, and the cursor to be on one of them.
 pub fn expect_sheet(frame: Frame, expected: Version) {
@@ -44,12 +53,26 @@ pub fn expect_sheet(frame: Frame, expected: Version) {
   lines = text.lines()
   channels = cells_of(runs[1]).filter_map(cell => cell.text.to_int().map(number => number - 1))
   var selected = List<(Int, Int)>(), rows = List<Int>()
+
+  // Shortened cue numbers can look alike, so the rows are counted from the cursor's.
+  above_cursor =
+    runs[4..].find_where(line => line.any(run => run.style.reverse)) else panic("there's no cursor")
   for y in 4..frame.rows - 2 {
     side = lines[y].cut_text("│").0.words().list()
     number = side.first() else continue
-    row = sheet.cues.find_where(cue => cue.number == number) else panic("there's no cue {number}")
+    row = expected.row - above_cursor + y - 4
     rows.push(row)
-    expect times_under(lines[2], lines[y]) == headed_times(sheet.cues[row].times)
+
+    // A number or a time is only cut short to leave room for the last channel.
+    expect number == sheet.cues[row].number
+      or (channels.size == 1 and ends_cut_short(" {number}", sheet.cues[row].number))
+    times = headed_times(sheet.cues[row].times)
+    if channels.size == 1 and lines[2].contains("… │") {
+      (shown, whole) = (side.join(" "), times.map(((_, time)) => time).join(" "))
+      expect shown.ends_with(" {whole}") or ends_cut_short(shown, whole)
+    } else {
+      expect times_under(lines[2], lines[y]) == times
+    }
 
     (cells, look) = (cells_of(runs[y]), sheet.stage_after(row + 1))
     expect cells.size == channels.size

@@ -76,6 +76,12 @@ test "a level isn't cut short by the edge of the screen" {
   expect screen_after("i".repeat(190)).lines()[4].ends_with(" 100")
 }
 
+test "a cue number that leaves no room for a level is shortened, and so are the times beside it" {
+  var editor = after("I".repeat(130) + each("", "t4/10\rw0.25\rjF0\r"))
+  expect editor.press("").lines()[4].contains("000… ")
+  screens.expect_sheet(editor.frame(), editor.version())
+}
+
 test "the longest fade time is shown whole" {
   expect screen_after("t10000.25\r").contains(" 10000.25s │")
 }

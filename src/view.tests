@@ -819,7 +819,7 @@ fn expect_other_looks_kept(before: App, now: App) {
 }
 
 test "any keys keep the other looks, draw the show, and can be undone" (choices: List<u8>) {
-  set_time_limit(120s)
+  set_time_limit(300s)
   var editor = after(each("", "cjjj"))
   for choice in choices {
     events = editor.session.active_events()

@@ -1,12 +1,15 @@
 # Notes
 
 ## Open questions
-None.
+- Should a restored look carry on into the cues after it? The ticket for `r` doesn't say, and none
+  of its cases shows it. Rules 2 and 3 say that it mustn't, and `r` ignores the cue-only switch, so
+  the next cue is always given what it needs to look as it did. To let the look carry on, both of
+  those rules would need an exception for `r`.
 
 ## Rules that must always hold
 1. A level carries forward until a later cue sets that channel. Zero is a level, and blank is not.
 2. When I make a change for this cue only, every other cue looks just as it did.
-3. Inserting a cue changes no look, and no other cue's number.
+3. Inserting a cue, even by `r`, changes no other cue's look or number.
 4. A cue takes over only the channels that it sets. Other fades finish on their own time.
 5. A fade starts from wherever its channel is at that instant, and lands on its level on time.
 6. The preview ends up at the look that the sheet shows, however fast I fire the cues, and whatever
@@ -18,6 +21,8 @@ None.
 10. Once a cue has taken a channel, no earlier cue takes it back.
 11. A cue that a follow fires plays just as if I'd pressed Space at that instant. No cue is fired
     twice or skipped.
+12. A cue that `r` adds looks exactly as the cue that I named did, in every channel.
+13. One undo brings back the show just as it was before `r`.
 
 ## Other rules
 - The stage is dark before the first cue.
@@ -25,8 +30,8 @@ None.
   blank there and its look would have changed. That level then stays, like any other that's set,
   even if I set the old level again by hand.
 - Cue-only covers making a level blank and deleting a cue, so neither one changes a later look.
-- A new cue always begins blank, so a cue-only change to the last cue carries into a cue that's
-  added after it.
+- A cue from `i` or `I` always begins blank, so a cue-only change to the last cue carries into one
+  that's added after it.
 - A cue that sets a channel takes it over as it begins, even if the channel was already heading for
   that level, unless a later cue has taken it.
 - A new cue takes the next whole number if that's free, and otherwise a point number, such as 2.5.
@@ -49,6 +54,15 @@ None.
 - A disk that fails during a save may have replaced the file all the same. So the show then stays
   marked unsaved until a save goes through, even if I undo my changes, and that save may ask first.
 - At 80 columns the reason, both answers and the copy's name can be read, however long the paths.
+
+### Restoring a look
+- `r` adds a cue below the cursor, with the look of any cue that I name. It sets just the channels
+  that differ from the cue above it, which may be none. It has the number that `i` would give it, a
+  label such as `Restore 6`, a new cue's times, and no link to the cue that I named.
+- Whatever the cue-only switch says, the next cue is given its old level in each channel that it
+  left blank and the new cue sets. The status line then says so.
+- The number is typed as the show spells it, with any spaces around it. Anything else gets "There's
+  no such cue.", and can be corrected. Esc, or an answer that's empty or all spaces, changes nothing.
 
 ### Times
 - A cue has an up time, a down time, a wait and perhaps a follow. Each is from 0 to 86,400 seconds

@@ -161,6 +161,20 @@ pub fn Show.insert_cue(edit self, row: Size) {
   @cues.insert(row, blank_cue(number, @channels.size))
 }
 
+// Inserts a cue at this row, with the look of the cue that's now in the row `source`. Like any
+// insertion it changes no other cue's look, so its levels are set for this cue only.
+pub fn Show.insert_restore(edit self, row: Size, source: Size) {
+  require row <= @cues.size and source < @cues.size
+
+  label = "Restore {@cues[source].number}"
+  look = List.filled_by(@channels.size, channel => @level(source, channel))
+  @insert_cue(row)
+  @set_label(row, label)
+  for channel, level in look {
+    if level != @level_before(row, channel) { @set_level(row, channel, level, :cue_only) }
+  }
+}
+
 pub fn Show.delete_cue(edit self, row: Size, reach: Reach) {
   require row < @cues.size and @cues.size > 1
 

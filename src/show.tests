@@ -52,6 +52,25 @@ test "an inserted cue is blank, and has a point number" {
   expect show.cues.map(cue => cue.number) == ["0.5", "1", "1.5", "2"]
 }
 
+fn after_restore(levels: [Level?], row: Size, source: Size) -> List<Level?> {
+  var show = show_of(levels)
+  show.insert_restore(row, source)
+  entries(show)
+}
+
+test "a restore sets a level only if it differs from the one above, even if it was carried" {
+  expect after_restore([50, none, 70], 3, source: 1) == [50, none, 70, 50]
+  expect after_restore([none, 70], 2, source: 0) == [none, 70, 0]
+  expect after_restore([50, 70, 50], 3, source: 0) == [50, 70, 50, none]
+}
+
+test "a restore has the next cue put back the old level, only if it needs to" {
+  expect after_restore([50, 70, none, none], 2, source: 0) == [50, 70, 50, 70, none]
+  expect after_restore([none, none, 80], 1, source: 2) == [none, 80, 0, 80]
+  expect after_restore([50, 70, 20], 2, source: 0) == [50, 70, 50, 20]
+  expect after_restore([50, none, none], 1, source: 2) == [50, none, none, none]
+}
+
 test "a deleted cue hands its levels on only in cue-only mode" {
   reach = each(Reach.all)
   var show = show_of([50, 70, none])
@@ -67,7 +86,7 @@ test "a deleted cue doesn't hand on a level that's there without it" {
 
 type Channel = Int where 0 <= it <= 1
 type FewLevels = Int where 0 <= it <= 2
-type Step = set(Channel, FewLevels?, Reach) | insert | delete(Reach)
+type Step = set(Channel, FewLevels?, Reach) | insert | restore(u8) | delete(Reach)
 
 // The model plays the cues from the top, as a lighting board would.
 fn played_looks(show: Show) -> List<List<Level>> {
@@ -105,6 +124,11 @@ test "each edit changes just the looks that it should" (steps: List<(u8, Step)>)
       :insert => {
         show.insert_cue(row)
         expected.insert(row, above)
+      }
+      :restore(named) => {
+        source = named % show.cues.size
+        show.insert_restore(row + 1, source)
+        expected.insert(row + 1, expected[source])
       }
       :delete(reach) => {
         if show.cues.size == 1 { continue }

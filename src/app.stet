@@ -10,13 +10,14 @@ pub data Cursor { row: Size = 0, channel: Size = 0 }
 // A message about the last key, which stays until the next one.
 pub type Notice = info(Text) | problem(Text)
 
-pub type Field = time(Part) | label | channel_name
+pub type Field = time(Part) | label | channel_name | cue_to_restore
 
 pub fn Field.prompt(self) -> Str {
   match self {
     :time(part) => part.prompt
     :label => "Cue label:"
     :channel_name => "Channel name:"
+    :cue_to_restore => "Restore cue:"
   }
 }
 
@@ -199,6 +200,7 @@ pub fn App.value_of(self, field: Field) -> Text {
     :time(part) => @show.cues[@cursor.row].timing.text_of(part)
     :label => @show.cues[@cursor.row].label
     :channel_name => @show.channels[@cursor.channel]
+    :cue_to_restore => ""
   }
 }
 
@@ -209,7 +211,7 @@ pub fn App.begin_entry(edit self, field: Field) {
 }
 
 pub fn App.finish_entry(edit self, field: Field) {
-  claim @show.looks_like(old @show.value)
+  claim if field is not :cue_to_restore { @show.looks_like(old @show.value) }
 
   // A time touches only the cue under the cursor, whatever the cue-only switch says.
   claim if field is :time(_) { @show.differs_only_in(old @cursor.row, old @show.value) }
@@ -227,6 +229,14 @@ pub fn App.finish_entry(edit self, field: Field) {
     }
     :label => @change(show => show.set_label(cursor.row, typed))
     :channel_name => @change(show => show.rename_channel(cursor.channel, typed))
+    :cue_to_restore => if not typed.is_empty() {
+      source = @show.cues.find_where(cue => cue.number == typed) else {
+        @notice = :problem("There's no such cue.")
+        return
+      }
+
+      @insert_restore(source)
+    }
   }
 
   @mode = :browsing
@@ -236,6 +246,17 @@ pub fn App.finish_entry(edit self, field: Field) {
 pub fn App.insert_cue(edit self, row: Size) {
   @change(show => show.insert_cue(row))
   @cursor.row = row
+}
+
+// Adds a cue below the cursor, with the look of the cue in this row, and moves to it.
+fn App.insert_restore(edit self, source: Size) {
+  row = @cursor.row + 1
+  next = @show.cues.get(row)
+  @change(show => show.insert_restore(row, source))
+  @cursor.row = row
+  if next is some(cue) and cue != @show.cues[row + 1] {
+    @notice = :info("Cue {cue.number} now puts back the levels that it used to carry.")
+  }
 }
 
 pub fn App.delete_cue(edit self) {

@@ -26,6 +26,7 @@ const help = """
   F                Have the next cue follow after a time, or off
   n  N             Label the cue, name the channel
   i  I  d          Insert a cue below, insert above, delete
+  r                Insert a cue below that restores another's look
   a                Add a channel
   u  U             Undo, redo
   p                Preview from this cue. Space fires the next one
@@ -97,6 +98,7 @@ fn browsing_keys(edit app: App, path: Path) {
   if is_typed('N') { app.begin_entry(:channel_name) }
   if is_typed('i') { app.insert_cue(app.cursor.row + 1) }
   if is_typed('I') { app.insert_cue(app.cursor.row) }
+  if is_typed('r') { app.begin_entry(:cue_to_restore) }
   if is_typed('d') { app.delete_cue() }
   if is_typed('a') { app.add_channel() }
   if is_typed('u') { app.undo() }

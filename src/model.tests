@@ -107,6 +107,21 @@ pub fn Model.insert_cue(edit self, row: Int, number: Str) {
   @now.row = row
 }
 
+// Adds a cue below the cursor that looks like the one in the row `named`.
+pub fn Model.restore_cue(edit self, named: Int, number: Str) {
+  (look, next_look) = (@now.sheet.stage_after(named + 1), @next_look())
+  label = "Restore {@now.sheet.cues[named].number}"
+  blank: Int? = none
+  @change((edit sheet, row, _) => {
+    levels = List.filled(sheet.channels.size, blank)
+    sheet.cues.insert(row + 1, Cue { number, label, times: Times {}, levels })
+    sheet.restore_look(row + 1, look)
+    sheet.restore_look(row + 2, next_look)
+  })
+
+  @now.row += 1
+}
+
 pub fn Model.delete_cue(edit self) {
   if @now.sheet.cues.size == 1 { return }
   (next_look, is_cue_only) = (@next_look(), @is_cue_only)

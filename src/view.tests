@@ -725,6 +725,7 @@ type Step =
   | label(Name)
   | name_channel(Name)
   | insert(is_below: Bool)
+  | restore(choice: u8)
   | delete
   | add_channel
   | undo
@@ -792,6 +793,11 @@ fn Editor.take_step(edit self, edit model: Model, step: Step) {
       _ = @press(if is_below { "i" } else { "I" })
       row = if is_below { model.now.row + 1 } else { model.now.row }
       model.insert_cue(row, @app.show.cues[row].number)  // The editor chooses the number.
+    }
+    :restore(choice) => {
+      named = choice % model.now.sheet.cues.size
+      _ = @press("r{model.now.sheet.cues[named].number}\r")
+      model.restore_cue(named, @app.show.cues[model.now.row + 1].number)
     }
     :delete => {
       _ = @press("d")
@@ -888,7 +894,7 @@ test "the preview plays an edited show as a model does, and ends at its last loo
         _ = editor.press("g")
         played = Preview { first: 0 }
       }
-      :try_to_edit => _ = editor.press("fzx+-idauUwF7\r")
+      :try_to_edit => _ = editor.press("fzx+-idauUwF7\rr1\r")
     }
 
     played.run_follows(sheet, now)

@@ -112,6 +112,17 @@ fn check_waits_and_follows() {
   session("timed.json", [("p ", "End of the show"), ("", " 99 ")])
 }
 
+// Every channel differs from the cue above, and has been carried down the whole show.
+fn check_restore() {
+  level = ["7", "42"]
+  io.save("work/restored.json", large_show(row => ("", level.get(row) else "null")))
+  session("restored.json", [("Gkr1\r", "Cue 1000 now puts back"), ("s", "Saved.")])
+  session("restored.json", [
+    ("G\x1b[F", "Channel 512 at 42, set in this cue"),
+    ("k", "Channel 512 at 7, set in this cue"),
+  ])
+}
+
 fn main() {
   io.make_folders("work")
   session("show.json", [
@@ -124,6 +135,7 @@ fn main() {
   check_links()
   check_missing_folder()
   check_waits_and_follows()
+  check_restore()
 
   io.save("work/show.json", large_show(row => ("", if row == 0 { "42" } else { "null" })))
   session("show.json", [

@@ -216,6 +216,16 @@ pub fn App.finish_entry(edit self, field: Field) {
   // A time touches only the cue under the cursor, whatever the cue-only switch says.
   claim if field is :time(_) { @show.differs_only_in(old @cursor.row, old @show.value) }
 
+  // A cue that's named is restored below the cursor, whatever that switch says. Any other answer
+  // changes nothing.
+  claim if field is :cue_to_restore {
+    match (old @show).cues.find_where(cue => cue.number == (old @draft).trim()) {
+      some(source) => @cursor == Cursor { ..old @cursor, row: old @cursor.row + 1 }
+        and @show.has_restore(@cursor.row, source, old @show.value)
+      none => @show == old @show and @cursor == old @cursor
+    }
+  }
+
   cursor = @cursor
   typed: Text = @draft.trim()
   match field {

@@ -161,16 +161,67 @@ pub fn Show.insert_cue(edit self, row: Size) {
   @cues.insert(row, blank_cue(number, @channels.size))
 }
 
+// Whether this is an earlier version of the show with one more cue, in this row, which looks as the
+// one in its row `source` did. Every other cue looks as it did too.
+pub spec fn Show.has_restore(self, row: Int, source: Int, earlier: Show) -> Bool {
+  @channels == earlier.channels
+    and @cues.size == earlier.cues.size + 1
+    and (every c in 0..@channels.size { @look(row, c) == earlier.look(source, c) })
+    and every r in 0..earlier.cues.size {
+      moved = if r < row { r } else { r + 1 }
+      @cues[moved].is_same_but_for_levels(earlier.cues[r].value)
+        and every c in 0..@channels.size { @look(moved, c) == earlier.look(r, c) }
+    }
+}
+
 // Inserts a cue at this row, with the look of the cue that's now in the row `source`. Like any
 // insertion it changes no other cue's look, so its levels are set for this cue only.
 pub fn Show.insert_restore(edit self, row: Size, source: Size) {
   require row <= @cues.size and source < @cues.size
 
+  claim @has_restore(row, source, old self)
+  claim @cues[row].timing == Timing {}
+    and @cues[row].label == "Restore {(old @cues)[source].number}"
+
+  // The new cue sets just the channels that differ from the cue above it.
+  claim every c in 0..@channels.size {
+    (@entry(row, c) is none) == (@look(row, c) == @look(row - 1, c))
+  }
+
+  // No other level is written, except in the next cue's blanks that the wrong one would carry into.
+  claim every r in 0..(old @cues).size {
+    moved = if r < row { r } else { r + 1 }
+    every c in 0..@channels.size {
+      @entry(moved, c) == (old self).entry(r, c)
+        or (r == row and (old self).entry(r, c) is none and @entry(row, c) is not none)
+    }
+  }
+
   label = "Restore {@cues[source].number}"
   look = List.filled_by(@channels.size, channel => @level(source, channel))
   @insert_cue(row)
   @set_label(row, label)
+  spec inserted = self
   for channel, level in look {
+    invariant @channels == inserted.channels and @cues.size == inserted.cues.size
+    invariant every r, cue in @cues { cue.is_same_but_for_levels(inserted.cues[r].value) }
+    invariant every c in 0..channel { @look(row, c) == look[c] }
+    invariant every c in 0..@channels.size {
+      (@entry(row, c) is none) == (c >= channel or look[c] == inserted.look(row - 1, c))
+    }
+
+    invariant every r in 0..@cues.size {
+      every c in 0..@channels.size { r == row or @look(r, c) == inserted.look(r, c) }
+    }
+
+    invariant every r in 0..@cues.size {
+      every c in 0..@channels.size {
+        r == row
+          or @entry(r, c) == inserted.entry(r, c)
+          or (r == row + 1 and inserted.entry(r, c) is none and @entry(row, c) is not none)
+      }
+    }
+
     if level != @level_before(row, channel) { @set_level(row, channel, level, :cue_only) }
   }
 }

@@ -203,23 +203,12 @@ pub fn Show.insert_restore(edit self, row: Size, source: Size) {
   @set_label(row, label)
   spec inserted = self
   for channel, level in look {
-    invariant @channels == inserted.channels and @cues.size == inserted.cues.size
-    invariant every r, cue in @cues { cue.is_same_but_for_levels(inserted.cues[r].value) }
-    invariant every c in 0..channel { @look(row, c) == look[c] }
     invariant every c in 0..@channels.size {
       (@entry(row, c) is none) == (c >= channel or look[c] == inserted.look(row - 1, c))
     }
 
     invariant every r in 0..@cues.size {
       every c in 0..@channels.size { r == row or @look(r, c) == inserted.look(r, c) }
-    }
-
-    invariant every r in 0..@cues.size {
-      every c in 0..@channels.size {
-        r == row
-          or @entry(r, c) == inserted.entry(r, c)
-          or (r == row + 1 and inserted.entry(r, c) is none and @entry(row, c) is not none)
-      }
     }
 
     if level != @level_before(row, channel) { @set_level(row, channel, level, :cue_only) }

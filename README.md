@@ -40,6 +40,7 @@ Two things to know about a change for this cue only:
 | `F` | Set its follow. `off` removes it, and `0` fires the next cue at once |
 | `n` `N` | Label the cue, name the channel |
 | `i` `I` `d` | Insert a cue below, insert one above, delete this one |
+| `r` | Insert a cue below that restores another cue's look |
 | `a` | Add a channel |
 | `u` `U` | Undo, redo |
 | `p` | Preview, with this cue standing by |
@@ -51,6 +52,17 @@ Two things to know about a change for this cue only:
 | `b` `g` | Snap back a cue, or to the top of the show |
 | left, right | Scroll, if the channels don't all fit |
 | `p` or Esc | Return to the sheet |
+
+## Restoring a look
+
+For "now go back to the look of cue 6", press `r`, and type `6` and Enter. That adds a cue labeled
+`Restore 6` below the cursor, with cue 6's look, carried levels included. It sets just the channels
+that differ from the cue above it, has a new cue's usual times, and keeps no link to cue 6.
+
+Like any inserted cue, it changes no other cue's look, whatever the cue-only switch says. So where a
+restored level would carry into the next cue, that cue is given its old level, and the status line
+says so. To let the restored level carry on, press `x` on the one that the next cue was given, with
+the switch at carry forward.
 
 ## Times
 
@@ -92,7 +104,11 @@ Each proof is about a call that returns, so none of them rules out a panic.
 - After either of those for this cue only, every other cue looks as it did. The next cue is given a
   level only where the wrong one would carry into it. That keeps the looks, and not the fades, since
   the next cue then takes that channel over. With carry forward, no other cue is given anything.
-- An inserted cue is blank, and every other cue keeps its look, number, label and time.
+- An inserted cue is blank, unless it restores a look, and every other cue keeps its look, number,
+  label and time.
+- A restored cue looks as the named one did in every channel, and sets just those that differ from
+  the cue above it. It has a new cue's times and the label `Restore` with that number. No other cue
+  is given a level, except the next one, in its blanks that the new cue sets.
 - Setting a cue's times, labeling a cue and naming a channel each change that one thing. An added
   channel is blank in every cue, and the rest of the show is as it was.
 - Reading an answer for the fade times, the wait or the follow leaves the other two as they were.
@@ -123,8 +139,11 @@ Each proof is about a call that returns, so none of them rules out a panic.
 - Setting a level and deleting a cue act at the cursor, and reach as far as the cue-only switch
   says. The cursor is always on the sheet.
 - Entering a time changes no cue but the one at the cursor, whatever that switch says.
-- Each change to the show is one step for undo. Undo and redo bring back the show and the cursor,
-  one step at a time.
+- Answering with a cue's number restores its look below the cursor, and keeps every other look,
+  whatever that switch says. The cursor moves to the new cue, in the same channel. Any other answer
+  leaves the show and the cursor as they were.
+- Each change to the show, a restore included, is one step for undo. Undo and redo bring back the
+  show and the cursor, one step at a time.
 - The editor's own ways to quit leave unsaved changes unwritten only after the answer `n`.
 - Only a save to the show's own file marks it as saved, once the call that writes it has succeeded.
   A copy doesn't. A save skips its check for another program's changes only after the answer `o`.

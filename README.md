@@ -94,25 +94,31 @@ were quitting, the editor quits once the copy is written, and prints where it is
 
 ## What's proved
 
-Each proof is about a call that returns, so none of them rules out a panic.
+Each rule holds for an action that finishes. The proofs don't rule out an internal error that stops
+one partway.
 
 **The show**
 - A channel's level in a cue is the last one set at or above that cue, zero included, or else 0.
 - Setting a level, or making it blank, changes no number, label, time or name, no level that another
   cue sets, and no look in an earlier cue or another channel.
 - Deleting a cue removes that cue. The others keep their numbers, labels, times and set levels.
-- After either of those for this cue only, every other cue looks as it did. The next cue is given a
-  level only where the wrong one would carry into it. That keeps the looks, and not the fades, since
-  the next cue then takes that channel over. With carry forward, no other cue is given anything.
+- After you change a level or delete a cue for this cue only, every other cue looks as it did. The
+  next cue is given a level only where the wrong one would carry into it. With carry forward, no
+  other cue is given anything.
 - An inserted cue is blank, unless it restores a look, and every other cue keeps its look, number,
   label and time.
 - A restored cue looks as the named one did in every channel, and sets just those that differ from
   the cue above it. It has a new cue's times and the label `Restore` with that number. No other cue
-  is given a level, except the next one, in its blanks that the new cue sets.
+  is given a level, except the next one, and only in channels that it left blank and the new cue
+  sets.
 - Setting a cue's times, labeling a cue and naming a channel each change that one thing. An added
   channel is blank in every cue, and the rest of the show is as it was.
-- Reading an answer for the fade times, the wait or the follow leaves the other two as they were.
+- Typing a cue's fade times, its wait or its follow leaves the other two as they were.
 - The JSON that's written for a show reads back as the same show.
+
+A cue's look is where its levels end up, and not how they get there. So a restore, or a change for
+this cue only, can still alter the fades: the next cue takes over each channel that it's given a
+level in, which can cut a slow fade short.
 
 **The preview**
 - It starts at rest, with the look of the cue above the one that's standing by, and with no wait or
@@ -120,20 +126,22 @@ Each proof is about a call that returns, so none of them rules out a panic.
 - A cue that begins takes each channel that it sets from where it is at that instant, unless a later
   cue has it, and leaves the other fades as they are. A channel that's above its new level gets the
   down time, and any other the up time. No level jumps, unless one of those times is zero.
-- If the preview is up to date, a fired cue with no wait begins at once. One with a wait takes
-  nothing, and is due when that's over. Waiting cues are kept in the order that they're due, and in
-  the sheet's order at a tie.
+- A fired cue with no wait begins at once. One with a wait takes no channel yet, and is due when the
+  wait is over. Waiting cues are kept in the order that they're due, and in the sheet's order at a
+  tie.
 - A follow is due that long after its cue was fired, and the last cue's never is. Firing the next
   cue sooner calls it off.
-- Bringing the preview up to date leaves no wait or follow overdue, and cuts no wait short. It fires
-  a cue only by the call that Space makes, with the time at which a follow was due. That call moves
-  on by exactly one cue.
+- No wait is cut short. A cue fires by itself only when a follow is due, and then just as if you'd
+  pressed Space at that instant. Each firing moves on by exactly one cue.
 - Once a cue has taken a channel, no earlier cue takes it back.
 - A fade moves at an even rate, to within 0.01%. It never overshoots, and is at its level once its
   time is up.
 - Whenever the cues are fired, and whatever their times, each channel is at the sheet's level in the
   last one fired once no cue is waiting and the fades have had their time. Starting the preview and
   playing cues don't change the show.
+
+These rules assume that the preview keeps up with the clock. That it does, so that each follow fires
+and each waiting cue begins on time, is only tested.
 
 **The editor**
 - Setting a level and deleting a cue act at the cursor, and reach as far as the cue-only switch
@@ -144,27 +152,29 @@ Each proof is about a call that returns, so none of them rules out a panic.
   leaves the show and the cursor as they were.
 - Each change to the show, a restore included, is one step for undo. Undo and redo bring back the
   show and the cursor, one step at a time.
-- The editor's own ways to quit leave unsaved changes unwritten only after the answer `n`.
-- Only a save to the show's own file marks it as saved, once the call that writes it has succeeded.
-  A copy doesn't. A save skips its check for another program's changes only after the answer `o`.
-- A save or a copy that's told to quit afterward does so just when it has been written, and one
-  that isn't never does. A save that the disk refuses always offers a copy.
-- A copy is written only by the call that refuses to replace a file. Nothing but a save or a copy
-  writes a file.
+- Quitting with `q` drops unsaved changes only if you answer `n`, for "discard them". That covers
+  your changes since the show was opened or saved. If you've made none, the editor quits without
+  asking or keeping a copy, even if the file has gone or a save has just failed.
+- Only a successful save to the show's own file marks it as saved. A copy doesn't. A save skips its
+  check for another program's changes only if you answer `o`, for "overwrite it".
+- Saving, or keeping a copy, ends the editor only once the file has been written. A save that the
+  disk refuses always offers a copy.
+- A copy never replaces a file. Nothing but a save or a copy writes a file.
 
 ## What's only tested
 
 - Which key does what, reading what's typed, which cue or channel gets a time or a name, and the
   clock that the preview is given. Generated keys are compared with a plain model, in
   [src/model.tests](src/model.tests), which also checks that no key edits the show in the preview.
-- That the preview is brought up to date before each frame and each key, and that the levels are the
-  same however late that is, even if several cues began in between. Generated waits, follows and
-  pauses are compared with that model.
+- That every follow fires and every waiting cue begins on time, and that the levels are the same
+  however late the screen is drawn or a key is read, even if several cues began in between.
+  Generated waits, follows and pauses are compared with that model.
 - The drawing. After each generated step, the sheet's times, levels, colors and cursor, or the
   preview's bars, captions, list of cues and countdowns, are compared with that model. Generated
   widths, names and times check that no number is cut short or left out without an ellipsis. The
   status line and scrolling the preview have only examples.
-- Choosing and comparing cue numbers. The cues are proved to stay in order, but by that comparison.
+- Choosing a new cue's number, and telling which of two numbers comes first. The proof that the cues
+  stay in order relies on that.
 - Which answers lead to a quit, that Esc calls it off, the exit code, and what's said about a failed
   save or a copy. Generated answers, outside changes and refused writes are compared with a model,
   in [src/saving.tests](src/saving.tests). Long paths have only examples.

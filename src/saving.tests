@@ -1,31 +1,10 @@
 // These tests save and quit in the real main, on a simulated machine with a terminal of 80 columns.
-import extra/tui
-import server/scenarios { HostProcess, main_host, read_file, start_command, write_file }
+import server/scenarios { HostProcess, main_host, read_file, write_file }
+import ./editors { escape, files_on_disk, open, press, show_in }
 import ./main
 import ./model { Broken, Saving }
 import ./show { Show }
 import ./templates
-
-const escape = "\x1b"
-
-fn open(file: Str) -> HostProcess {
-  editor = start_command(file, has_terminal: true)
-  expect press(editor, "").contains("CARRY FORWARD")
-  editor
-}
-
-// Types the keys, and returns the text that's on the screen a second later.
-fn press(editor: HostProcess, keys: Str) -> Text {
-  editor.type_text(keys)
-  scenarios.wait(1s)
-  var pane = tui.Pane.new(80, 24, 0)
-  _ = pane.push(editor.terminal_output().bytes)
-  pane.frame(0).text()
-}
-
-fn show_in(path: Str) -> Show {
-  Show.from_json(read_file(path) else panic("there's no {path}"))
-}
 
 // Sets Left to full in the sample's first cue, while something else relabels that cue in the file.
 fn editor_whose_file_has_changed() -> HostProcess {
@@ -62,8 +41,6 @@ test "Esc calls off the quit, so a later save doesn't end the editor" with scena
 }
 
 const misspelled = "shwos/hamlet.json"
-
-fn files_on_disk() -> List<Text> { main_host().edit_disk(disk => disk.files.keys()) }
 
 fn is_unsaved_sheet(screen: Str) -> Bool {
   screen.contains("all keys") and screen.lines()[0].ends_with("unsaved  CARRY FORWARD")

@@ -1,6 +1,6 @@
 // These tests send the real main the bytes that a terminal does, since it's main that says how
 // they're read as keys.
-import server/scenarios
+import server/scenarios { write_file }
 import ./editors { escape, files_on_disk, open, press, show_in }
 import ./main
 import ./templates
@@ -32,5 +32,62 @@ test "a key with Alt isn't a command or an answer, but Esc by itself is" with sc
     question = press(editor, "q")
     expect press(editor, alt("n")) == question and editor.exit_code() is none
     expect press(editor, escape) == sheet
+  })
+}
+
+// Each key that's one byte, and each way that a terminal spells Alt with the others.
+fn every_key_with_alt() -> List<Text> {
+  moves: [Str; 6] = ["A", "B", "C", "D", "H", "F"]  // the arrows, Home and End
+  numbered: [Str; 3] = ["3", "5", "6"]              // Delete, PgUp and PgDn
+  List.filled_by(128, byte => alt("{Char(u8(byte))}"))
+    + moves.flat_map(key => [alt("\x1b[{key}"), alt("\x1bO{key}"), "\x1b[1;3{key}"])
+    + numbered.flat_map(key => [alt("\x1b[{key}~"), "\x1b[{key};3~"])
+    + [alt("é"), alt("\x1b[E"), alt("\x1b[Z"), alt("\x1bOM")]
+}
+
+// The keys that lead to each screen that takes no text, from a changed show whose file has changed
+// too.
+table Place   | keys: Str | shown: Str {
+  sheet       | ""        | "all keys"
+  notice      | "U"       | "nothing to redo"
+  preview     | "p"       | "Next: Cue"
+  help        | "?"       | "Leave it blank"
+  quitting    | "q"       | "Save your changes?"
+  overwriting | "s"       | "Something else"
+  failed_save | "s"       | "Not saved"
+}
+
+test "no key with Alt does anything outside a prompt or a level" with scenarios {
+  run_as_written()
+  place = each(Place.all)
+  scenarios.run(main.main, autostart: false, () => {
+    editor = open(if place is :failed_save { "shwos/show.json" } else { "" })
+    write_file("sample-show.json", "shopping list")
+    screen = press(editor, "jl55\r{place.keys}")
+    expect screen.contains(place.shown)
+    for key in every_key_with_alt() { expect (key, press(editor, key)) == (key, screen) }
+    expect editor.exit_code() is none and files_on_disk() == ["sample-show.json"]
+  })
+}
+
+test "until Enter or Esc, no key closes a prompt or reaches the show" with scenarios {
+  run_as_written()
+  opener = each("n", "N", "t", "w", "F", "r")
+  plain_keys = List
+    .filled_by(128, byte => "{Char(u8(byte))}")
+    // The last two are Ctrl-C and Ctrl-Z.
+    .filter(key => key is not "\r" | "\x1b" | "\x03" | "\x1a")
+  scenarios.run(main.main, autostart: false, () => {
+    editor = open("")
+    opened = press(editor, "55\rj{opener}")
+    question = opened.lines()[22].cut(':').0
+    for key in every_key_with_alt() + plain_keys {
+      // The 2 makes an answer that any prompt would accept, if it took the key for Enter.
+      screen = press(editor, "\x152{key}")
+      expect (key, screen.lines()[..22]) == (key, opened.lines()[..22])
+      expect screen.lines()[22].starts_with("{question}:")
+    }
+
+    expect editor.exit_code() is none and files_on_disk().is_empty()
   })
 }

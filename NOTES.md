@@ -23,6 +23,8 @@
     twice or skipped.
 12. A cue that `r` adds looks exactly as the cue that I named did, in every channel.
 13. One undo brings back the show just as it was before `r`.
+14. Nothing that I type in a prompt runs as a command, until Enter or Esc has closed it. Ctrl-C and
+    Ctrl-Z work there as they do anywhere.
 
 ## Other rules
 - The stage is dark before the first cue.
@@ -39,6 +41,9 @@
 - The preview starts with the look of the cue above the cursor, and never changes the show.
 - The sheet needs a terminal of 30 columns. A cue number that would leave no room for a level is
   shown shortened.
+- A key with Alt never counts as Esc, or as the plain key. In a prompt it edits the text or does
+  nothing. On the sheet, in the preview and at a question it does nothing, and leaves a message up.
+  That goes for Alt-Esc too, which is two Escs that arrive together.
 - A file that isn't a valid show is refused with exit code 1, and left alone.
 - If something else has changed the file since it was opened or saved, a save asks first. If the
   file is gone, or already holds the same show, it doesn't ask.

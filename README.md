@@ -53,6 +53,10 @@ Two things to know about a change for this cue only:
 | left, right | Scroll, if the channels don't all fit |
 | `p` or Esc | Return to the sheet |
 
+A key with Alt is never a command, though in a prompt Alt-Backspace, Alt-B, Alt-D and Alt-F work on
+words. A terminal sends Alt as an Esc before the key, so an Esc that another key follows within a
+twentieth of a second may count as Alt.
+
 ## Restoring a look
 
 For "now go back to the look of cue 6", press `r`, and type `6` and Enter. That adds a cue labeled

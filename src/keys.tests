@@ -24,6 +24,16 @@ test "a key with Alt doesn't close a prompt, so the rest of a label isn't run" w
   })
 }
 
+test "an Esc is Esc if the next key comes over a twentieth of a second later" with scenarios {
+  run_as_written()
+  scenarios.run(main.main, autostart: false, () => {
+    editor = open("")
+    editor.type_text("n!{escape}")
+    scenarios.wait(51ms)
+    expect press(editor, "j").contains("Channel 1 at 50")
+  })
+}
+
 test "a key with Alt isn't a command or an answer, but Esc by itself is" with scenarios {
   scenarios.run(main.main, autostart: false, () => {
     editor = open("")

@@ -7,6 +7,7 @@ import screen_io { ScreenIo }
 import sockets
 import terminal
 import extra/term_ui as ui
+import ./alt_keys { AltKeys }
 import ./app { App }
 import ./show_file
 import ./templates
@@ -28,11 +29,13 @@ const time_to_stop = 5s
 
 // Takes over the terminal, runs the view until it ends, and then puts the terminal back.
 fn run_on_screen(edit app: App, path: Path) -> ui.Ending {
-  options = ui.Options { uses_mouse: false, uses_alt: false }
-  (ending, received) = terminal.full_screen(time_to_stop, screen => with ScreenIo = screen.io() {
-    ui.run(edit app, options, (edit draft, edit provider) => with ui.View = edit provider {
-      view.screen(edit draft, path)
-    })
+  options = ui.Options { uses_mouse: false }
+  (ending, received) = terminal.full_screen(time_to_stop, screen => {
+    with ScreenIo = screen.io(), ScreenIo = AltKeys {} {
+      ui.run(edit app, options, (edit draft, edit provider) => with ui.View = edit provider {
+        view.screen(edit draft, path)
+      })
+    }
   })
 
   // If a signal stopped the program, it exits by that signal once main has returned.

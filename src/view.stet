@@ -41,8 +41,11 @@ pub fn screen(edit app: App, path: Path) {
     old app.mode is :confirming_overwrite(_) and is_typed('o') returned true
   }
 
-  // Any key dismisses a notice, and then goes on to its own handler.
-  ui.intercept_keys(_ => {
+  // A key with Alt does nothing, unless something is being typed. Any other key dismisses a notice,
+  // and then goes on to its own handler.
+  ui.intercept_keys(event => {
+    is_typing = app.mode is :entering(_) | :entering_level(_)
+    if event is :key(_, mods) and mods.has_alt and not is_typing { return true }
     app.notice = none
     false
   })

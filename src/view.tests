@@ -28,7 +28,7 @@ fn Editor.frame(edit self) -> Frame {
 
 // Types the keys, and returns the text on the screen.
 fn Editor.press(edit self, keys: Str) -> Text {
-  @session.send_keys(keys, uses_alt: false)
+  @session.send_keys(keys)
   @frame().text()
 }
 
@@ -419,7 +419,8 @@ test "undo doesn't make the show count as saved if a failed save reached the fil
   Fs.syncs_before_failure = 1  // The disk fails just after the new file has taken its place.
   expect editor.press("s").contains("Not saved")
   expect show_file.load("show.json") == editor.app.show.value
-  expect editor.press("{escape}u").contains("unsaved")
+  _ = editor.press(escape)
+  expect editor.press("u").contains("unsaved")
 }
 
 test "whichever call to the disk fails, a show that counts as saved is what the editor last wrote" {
@@ -439,7 +440,8 @@ test "whichever call to the disk fails, a show that counts as saved is what the 
 
   // If nothing was written, undo goes back to the show as it was last saved.
   undo = each("", "u")
-  if not editor.press(escape + undo).contains("unsaved") {
+  _ = editor.press(escape)
+  if not editor.press(undo).contains("unsaved") {
     expect found == editor.app.show.value or (undo == "u" and found == earlier)
   }
 
@@ -554,8 +556,9 @@ test "the screen is redrawn during a wait, though no bar is moving" {
 }
 
 test "b, g and leaving the preview call off every wait" {
-  (keys, house) = each(("b", 100), ("g", 0), ("pp", 0), ("\x1bp", 0))
-  var editor = after("jw5\rkw9\rp  " + keys)
+  (key, next_key, house) = each(("b", "", 100), ("g", "", 0), ("p", "p", 0), (escape, "p", 0))
+  var editor = after("jw5\rkw9\rp  " + key)
+  _ = editor.press(next_key)
   expect editor.session.next_timeout() is none and editor.levels_of(["House"], later: 1m) == [house]
 }
 
@@ -963,7 +966,8 @@ test "every screen can be drawn at any size" (columns: u8, rows: u8) {
     "s",
     "sc",
   ] {
-    _ = editor.press(escape + keys)
+    _ = editor.press(escape)
+    _ = editor.press(keys)
   }
 }
 

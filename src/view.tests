@@ -167,6 +167,44 @@ test "a number that's typed as a level is set as written, or else refused" {
   }
 }
 
+test "Ctrl-H rubs out a digit, as Backspace does" {
+  expect house_after("5\x087\r") == [7, 50, 0, none, none]
+}
+
+test "a stray key in a level is shown, and refused until it's rubbed out" {
+  var editor = after("")
+  expect editor.press("5t3").contains(" 5t3_")
+  for key in ["\r", down] {
+    expect editor.press(key).contains("A level is a whole number from 0 to 100.")
+    expect editor.app.cursor == Cursor {} and not editor.app.has_unsaved_changes()
+  }
+
+  _ = editor.press("{backspace}{backspace}\r")
+  expect editor.app.show.level(0, 0) == 5 and editor.app.show.cues[0].timing == Timing {}
+}
+
+test "digits aren't joined around a key that has no use in a level" {
+  (key, shown) = each(
+    (" ", " "),
+    ("\t", "?"),
+    ("\x1b[3~", "?"),
+    (clear_line, "?"),
+    ("{escape}{backspace}", "?"),
+    ("é", "é"),
+    ("\x1b[E", "?"),  // The middle of the keypad, which the library has no name for.
+  )
+  var editor = after("5{key}3")
+  refusal = editor.press("\r")
+  expect refusal.contains("A level is") and refusal.contains(" 5{shown}3_")
+  expect not editor.press(escape).contains("unsaved") and editor.app.show.level(0, 0) == 100
+  expect house_after("5{key}{backspace}0\r") == [50, 50, 0, none, none]
+}
+
+test "c isn't part of a level" {
+  editor = after("4c0\r")
+  expect editor.app.show.level(0, 0) == 40 and editor.app.reach is :cue_only
+}
+
 test "single keys set full, zero and blank, and nudge a level" {
   expect house_after("zjxjfj-") == [0, none, 100, 95, none]
   expect house_after("+j++j-") == [100, 60, 0, none, none]

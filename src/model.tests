@@ -1,5 +1,6 @@
 // A plain model of the editor, written from SPEC.md and NOTES.md, for view.tests to compare it
 // with. It calls none of the editor's rules, so that one slip can't change both.
+import extra/tui
 import ./show { Show }
 import ./timing { CueTime }
 
@@ -140,6 +141,44 @@ pub fn Model.add_channel(edit self) {
   })
 
   @now.channel = @now.sheet.channels.size - 1
+}
+
+// Whether a key has a job of its own while a level is typed, other than adding to it or rubbing out.
+pub fn is_level_command(event: tui.Event) -> Bool {
+  match event {
+    :key(:char(letter), :plain) => "chjklgG".char_list().has(letter)
+    :key(:char('c' | 'z'), :ctrl) => true
+    :key(:tab | :backspace | :insert | :delete | :function(_), _) => false
+    :key(_, mods) => mods is :plain
+    else => false
+  }
+}
+
+// The keys of a level that's being typed, as its cell should show them.
+pub data TypedLevel { keys: List<Char> }
+
+pub fn TypedLevel.press(edit self, event: tui.Event) {
+  match event {
+    :key(:backspace, :plain) | :key(:char('h'), :ctrl) => _ = @keys.pop()
+    :key(:char(letter), :plain) => {
+      prints = not letter.is_unsafe_to_print() and tui.display_width("{letter}") > 0
+      @keys.push(if prints { letter } else { '?' })
+    }
+    :key(..) | :unknown(_) => @keys.push('?')
+    :paste(text) => for letter in text.chars { @press(:key(:char(letter), :plain)) }
+    :mouse(_) | :focus_gained | :focus_lost | :answer(..) => {}
+  }
+}
+
+// Returns none if the level should be refused.
+pub fn TypedLevel.level(self) -> Int? {
+  var level = 0
+  for key in @keys {
+    level = level * 10 + try "0123456789".char_list().find(key)
+    if level > 100 { return none }
+  }
+
+  level
 }
 
 // A preview that began at the row `first`, and has fired a cue at each of these times, in ms.

@@ -2,7 +2,7 @@
 import system { FakeDisk }
 import extra/tui { Frame, Style }
 import ./app { Cursor }
-import ./model { Model, Preview, Sheet, Times, Version }
+import ./model { Model, Preview, Sheet, Times, TypedLevel, Version, is_level_command }
 import ./screens
 import ./show { Level, Show }
 import ./templates
@@ -892,6 +892,51 @@ test "keys do to the show and its sheet what they do to a model" (row: SmallRow,
 
   _ = editor.press("s")
   expect show_file.load("show.json").map(show => Sheet.of(show)) == model.now.sheet
+}
+
+type Digit = u8 where it <= 9
+type LevelKey = digit(Digit) | rub_out(is_ctrl_h: Bool) | ascii(u8) | other(tui.Event)
+type LevelTyping = List<LevelKey> where it.size <= 8
+
+fn LevelKey.event(self) -> tui.Event {
+  match self {
+    :digit(digit) => :key(:char(Char('0' + digit)), :plain)
+    :rub_out(true) => :key(:char('h'), :ctrl)
+    :rub_out(false) => :key(:backspace, :plain)
+    :ascii(byte) => :key(:char(Char(byte % 128)), :plain)
+    :other(event) => event
+  }
+}
+
+test "whatever is typed, a level is the number that its keys spell, or is refused" (
+  keys: LevelTyping,
+) {
+  set_time_limit(120s)
+  var editor = after("1"), typed = TypedLevel { keys: ['1'] }
+  for event in keys.map(key => key.event()) {
+    if is_level_command(event) { continue }
+    editor.session.send_event(event)
+    typed.press(event)
+    line = copy editor.press("").lines()[4]
+    last = typed.keys.last() else {
+      expect editor.app.mode is :browsing and not editor.app.has_unsaved_changes()
+      return
+    }
+
+    // The cell has room for four columns of keys, and always shows the latest.
+    whole = typed.keys.map(key => "{key}").join("")
+    expect line.contains(if tui.display_width(whole) <= 4 { " {whole}_" } else { "{last}_" })
+  }
+
+  shown = editor.press(each("\r", down))
+  var expected = templates.sample()
+  if typed.level() is some(level) {
+    expected.set_level(0, 0, level, :carry_forward)
+  } else {
+    expect shown.contains("A level is") and editor.app.cursor == Cursor {}
+  }
+
+  expect editor.app.show.value == expected
 }
 
 type Pause = Int where 0 <= it <= 12

@@ -25,6 +25,7 @@
 13. One undo brings back the show just as it was before `r`.
 14. Nothing that I type in a prompt runs as a command, until Enter or Esc has closed it. Ctrl-C and
     Ctrl-Z work there as they do anywhere.
+15. A typed level is the number that I typed, or it's refused. No key is silently dropped from it.
 
 ## Other rules
 - The stage is dark before the first cue.
@@ -44,6 +45,8 @@
 - A key with Alt never counts as Esc, or as the plain key. In a prompt it edits the text or does
   nothing. On the sheet, in the preview and at a question it does nothing, and leaves a message up.
   That goes for Alt-Esc too, which is two Escs that arrive together.
+- While I type a level, a paste adds its characters, and none of them is a command. If the keys
+  don't fit in the cell, it shows the latest.
 - A file that isn't a valid show is refused with exit code 1, and left alone.
 - If something else has changed the file since it was opened or saved, a save asks first. If the
   file is gone, or already holds the same show, it doesn't ask.

@@ -53,6 +53,10 @@ Two things to know about a change for this cue only:
 | left, right | Scroll, if the channels don't all fit |
 | `p` or Esc | Return to the sheet |
 
+While you type a level, Backspace or Ctrl-H rubs out one key, and Esc cancels. The moving keys, `c`,
+Ctrl-C and Ctrl-Z still work. Any other key shows in the cell, as `?` if it doesn't print or has Alt,
+and the level is refused until you rub it out.
+
 A key with Alt is never a command, though in a prompt Alt-Backspace, Alt-B, Alt-D and Alt-F work on
 words. A terminal sends Alt as an Esc before the key, so an Esc that another key follows within a
 twentieth of a second may count as Alt.

@@ -30,8 +30,8 @@ pub data FailedSave { after_save: AfterSave, reason: Text, copy_reason: Text? = 
 
 pub type Mode =
   | browsing
-  // The digits of a level are being typed.
-  | entering_level(digits: Text)
+  // A level is being typed. There's one character for each key, digit or not.
+  | entering_level(typed: Text)
   // A new value is being typed into `draft`.
   | entering(Field)
   | previewing(Playback)
@@ -182,8 +182,8 @@ pub fn App.nudge_level(edit self, amount: Int) {
 }
 
 // Sets the level that was typed. If that isn't a level, it returns false, and the typing goes on.
-pub fn App.enter_level(edit self, digits: Str) -> Bool {
-  level = parse_level(digits) else {
+pub fn App.enter_level(edit self, typed: Str) -> Bool {
+  level = parse_level(typed) else {
     @notice = :problem("A level is a whole number from 0 to 100.")
     return false
   }
@@ -193,7 +193,7 @@ pub fn App.enter_level(edit self, digits: Str) -> Bool {
   true
 }
 
-fn parse_level(digits: Str) -> Level? { Level.of(try digits.to_int()) }
+fn parse_level(typed: Str) -> Level? { Level.of(try typed.parse_digits(10)) }
 
 pub fn App.value_of(self, field: Field) -> Text {
   match field {

@@ -80,6 +80,19 @@ test "no key with Alt does anything outside a prompt or a level" with scenarios 
   })
 }
 
+test "every key with Alt is one ? in a level" with scenarios {
+  run_as_written()
+  scenarios.run(main.main, autostart: false, () => {
+    editor = open("")
+    for key in every_key_with_alt() {
+      expect press(editor, "5{key}").contains(" 5?_")
+      editor.type_text("\x7f\x7f")
+    }
+
+    expect not press(editor, "").contains("unsaved")
+  })
+}
+
 test "until Enter or Esc, no key closes a prompt or reaches the show" with scenarios {
   run_as_written()
   opener = each("n", "N", "t", "w", "F", "r")

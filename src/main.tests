@@ -79,7 +79,7 @@ test "nothing is written if there are no changes, or the user discards them" {
 
 test "Ctrl-C keeps the changes from every screen" {
   run_as_written()
-  Stdin.after(1s, "z" + each("", "5", "t", "r6", "p ", "?", "q") + "\x03")
+  Stdin.after(1s, "z" + each("", "5", "5t", "t", "r6", "p ", "?", "q") + "\x03")
   var edited = templates.sample()
   edited.set_level(0, 0, 0, :carry_forward)
   expect main() == 130 and show_file.load("unsaved-show-1.json") == edited

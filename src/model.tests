@@ -143,7 +143,8 @@ pub fn Model.add_channel(edit self) {
   @now.channel = @now.sheet.channels.size - 1
 }
 
-// Whether a key has a job of its own while a level is typed, other than adding to it or rubbing out.
+// Whether a key has a job of its own while a level is typed, other than adding to it or rubbing
+// out.
 pub fn is_level_command(event: tui.Event) -> Bool {
   match event {
     :key(:char(letter), :plain) => "chjklgG".char_list().has(letter)

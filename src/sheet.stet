@@ -1,4 +1,5 @@
 // Draws the cue sheet, with cues down the side and channels across the top.
+import unicode
 import extra/tui { Frame, Style }
 import ./app { App }
 import ./drawing { align_left, align_right, muted, plain, scrolled, strong }
@@ -142,7 +143,9 @@ fn draw_cue(edit frame: Frame, app: App, layout: Layout, row: Size, y: Size) {
     var style = if is_set { set_style } else { carried_style }
     if is_selected and channel == app.cursor.channel {
       style.reverse = true
-      if app.mode is :entering_level(digits) { (text, style) = ("{digits}_", selected_style) }
+      if app.mode is :entering_level(typed) {
+        (text, style) = (unicode.truncate_start("{typed}_", layout.cell - 1), selected_style)
+      }
     }
 
     frame.put(layout.side + offset * layout.cell + 1, y, align_right(text, layout.cell - 1), style)

@@ -65,7 +65,7 @@ pub fn screen(edit app: App, path: Path) {
   status_line(app)
   match app.mode {
     :browsing => browsing_keys(edit app, path)
-    :entering_level(digits) => level_keys(edit app, digits)
+    :entering_level(typed) => level_keys(edit app, typed)
     :entering(field) => prompt(edit app, field)
     :previewing(playback) => preview_keys(edit app, playback.next, now)
     :reading_help => help_dialog(edit app)
@@ -112,20 +112,42 @@ fn browsing_keys(edit app: App, path: Path) {
   if is_typed('q') { quit(edit app) }
 }
 
-fn level_keys(edit app: App, digits: Str) {
+fn level_keys(edit app: App, typed: Str) {
   hints([("Enter", "set"), ("arrows", "set and move"), ("c", "cue only"), ("Esc", "cancel")])
-  if pressed_digit() is some(digit) { app.mode = :entering_level("{digits}{digit}") }
-  if ui.is_pressed(:backspace) {
-    app.mode = if digits.size > 1 { :entering_level(digits[..digits.size - 1]) } else { :browsing }
+  if pressed_digit() is some(digit) { app.mode = :entering_level("{typed}{digit}") }
+  if ui.is_pressed(:backspace) or ui.is_pressed(:char('h'), mods: :ctrl) {
+    var rest: Text = typed
+    _ = rest.pop()
+    app.mode = if rest.is_empty() { :browsing } else { :entering_level(rest) }
   }
 
-  if ui.is_pressed(:enter) { _ = app.enter_level(digits) }
-  if pressed_move(app) is some((rows, channels)) and app.enter_level(digits) {
+  if ui.is_pressed(:enter) { _ = app.enter_level(typed) }
+  if pressed_move(app) is some((rows, channels)) and app.enter_level(typed) {
     app.move_by(rows, channels)
   }
 
   if is_typed('c') { app.toggle_reach() }
   if ui.is_pressed(:escape) { app.mode = :browsing }
+
+  // This comes last, so that it gets every other key. It passes them on, for Ctrl-C and Ctrl-Z.
+  ui.on_event(event => {
+    app.mode = :entering_level(typed + shown_in_level(event))
+    false
+  })
+}
+
+// Returns a character for each key in the event, or nothing if it isn't part of the typing.
+fn shown_in_level(event: tui.Event) -> Text {
+  match event {
+    :key(:char('c' | 'z'), :ctrl) | :mouse(_) | :focus_gained | :focus_lost | :answer(..) => ""
+    :key(:char(letter), :plain) => printable(letter)
+    :paste(text) => text.char_list().map(printable).join("")
+    :key(..) | :unknown(_) => "?"
+  }
+}
+
+fn printable(letter: Char) -> Text {
+  if letter.is_unsafe_to_print() or tui.display_width("{letter}") == 0 { "?" } else { "{letter}" }
 }
 
 fn prompt(edit app: App, field: Field) {
@@ -301,7 +323,7 @@ fn tail_of(text: Str) -> Text { unicode.truncate_start(text, 64) }
 
 fn is_typed(letter: Char) -> Bool { ui.is_pressed(:char(letter)) }
 
-// A decimal point or comma counts too, so that 7.5 is refused, and not taken as 75.
+// A decimal point or comma counts too, so that .5 is refused, and not taken as 5.
 fn pressed_digit() -> Char? {
   for digit in "0123456789.,".chars {
     if is_typed(digit) { return digit }

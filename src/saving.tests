@@ -101,6 +101,55 @@ test "Ctrl-C after a failed save keeps the changes, as it does anywhere" with sc
   })
 }
 
+// Saves a show to a stick, pulls the stick, and saves again.
+fn editor_whose_stick_is_gone() -> HostProcess {
+  main_host().edit_disk(disk => { disk.folders["usb"] = true })
+  editor = open("usb/a.json")
+  expect press(editor, "fs").contains("Saved.")
+  main_host().edit_disk(disk => {
+    _ = disk.files.swap_remove("usb/a.json")
+    _ = disk.folders.swap_remove("usb")
+  })
+
+  expect press(editor, "s").contains("Not saved")
+  expect is_unsaved_sheet(press(editor, escape)) and is_unsaved_sheet(press(editor, "zu"))
+  expect press(editor, "q").contains("Save your changes?")
+  editor
+}
+
+test "after a failed save, q asks and Ctrl-C keeps a copy, though nothing was edited"
+    with scenarios {
+  scenarios.run(main.main, autostart: false, () => {
+    editor = editor_whose_stick_is_gone()
+    _ = press(editor, "\x03")
+    expect editor.exit_code() == 130 and show_in("unsaved-show-1.json").level(0, 0) == 100
+  })
+}
+
+test "a save that goes through clears the mark that a failed one left" with scenarios {
+  scenarios.run(main.main, autostart: false, () => {
+    editor = editor_whose_stick_is_gone()
+    _ = press(editor, escape)
+    main_host().edit_disk(disk => { disk.folders["usb"] = true })
+    expect not press(editor, "s").contains("unsaved")
+    _ = press(editor, "q")
+    expect editor.exit_code() == 0 and show_in("usb/a.json").level(0, 0) == 100
+  })
+}
+
+test "a show is unsaved once a save has found that something else changed its file" with scenarios {
+  scenarios.run(main.main, autostart: false, () => {
+    sample = templates.sample().to_json()
+    write_file("a.json", sample)
+    editor = open("a.json")
+    write_file("a.json", sample.replace("Preset", "Other"))
+    expect is_unsaved_sheet(press(editor, "s{escape}"))
+    expect press(editor, "q").contains("Save your changes?")
+    _ = press(editor, "yo")
+    expect editor.exit_code() == 0 and show_in("a.json") == templates.sample()
+  })
+}
+
 test "the reason, the answers and the copy's name can be read, however long the paths"
     with scenarios {
   run_as_written()  // The shorter tests above run this code with damaged inputs.

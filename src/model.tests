@@ -260,6 +260,8 @@ pub data Saving {
   level: Int,
   last_saved: Int,
   file: Int?,
+  // The latest save didn't go through.
+  is_in_doubt: Bool = false,
   copies: List<Int> = [],
   broken: Broken = :nothing,
   question: Question = :sheet,
@@ -269,10 +271,12 @@ pub data Saving {
 
 pub fn Saving.open(level: Int) -> Saving { Saving { level, last_saved: level, file: level } }
 
+pub fn Saving.is_unsaved(self) -> Bool { @level != @last_saved or @is_in_doubt }
+
 pub fn Saving.press(edit self, key: Char) {
   match (@question, key) {
     (_, '\x1b') => (@question, @wants_to_quit) = (:sheet, false)
-    (:sheet, 'q') if @level == @last_saved => @has_quit = true
+    (:sheet, 'q') if not @is_unsaved() => @has_quit = true
     (:sheet, 'q') => (@question, @wants_to_quit) = (:save_changes, true)
     (:save_changes, 'n') => @has_quit = true
     (:sheet, 's') | (:save_changes, 'y') | (:overwrite, 'o') => @save()
@@ -291,6 +295,8 @@ fn Saving.save(edit self) {
     (@file, @last_saved) = (@level, @level)
     (@question, @has_quit) = (:sheet, @wants_to_quit)
   }
+
+  @is_in_doubt = @question is not :sheet
 }
 
 fn Saving.keep_copy(edit self) {

@@ -241,7 +241,7 @@ fn expect_same(editor: HostProcess, model: Saving, has_just_copied: Bool) {
     expect editor.exit_code() == 0
   } else {
     expect editor.exit_code() is none and screen.contains(model.question.shown)
-    expect screen.lines()[0].contains("unsaved") == (model.level != model.last_saved)
+    expect screen.lines()[0].contains("unsaved") == model.is_unsaved()
     expect screen.contains("│") and screen.lines()[4].ends_with(" {model.level}")
   }
 }

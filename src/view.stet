@@ -209,6 +209,9 @@ fn save(edit app: App, path: Path, after_save: AfterSave, overwrites: Bool = fal
       identical(to, path) and show == app.baseline.value
     }
 
+  // Any save that doesn't go through leaves a mark, which no edit or undo can clear.
+  claim app.is_file_in_doubt or show_file.save returned _ or show_file.overwrite returned _
+
   // It quits just when it was asked to and the show has been written. A question passes that on.
   claim (ui.quit called)
     == (after_save is :quit and (show_file.save returned _ or show_file.overwrite returned _))

@@ -461,11 +461,10 @@ test "undo doesn't make the show count as saved if a failed save reached the fil
   expect editor.press("u").contains("unsaved")
 }
 
-test "whichever call to the disk fails, a show that counts as saved is what the editor last wrote" {
+test "whichever call to the disk fails, a show that counts as saved is in its file" {
   var editor = after("sz")
   answers = each("", "o")
   if answers == "o" { show_file.overwrite("show.json", templates.blank()) }
-  earlier = show_file.load("show.json")
 
   Fs.failing_calls = [each(0..40)]
   _ = editor.press(each("s", "qy") + answers)
@@ -476,12 +475,8 @@ test "whichever call to the disk fails, a show that counts as saved is what the 
     return
   }
 
-  // If nothing was written, undo goes back to the show as it was last saved.
-  undo = each("", "u")
   _ = editor.press(escape)
-  if not editor.press(undo).contains("unsaved") {
-    expect found == editor.app.show.value or (undo == "u" and found == earlier)
-  }
+  if not editor.press(each("", "u")).contains("unsaved") { expect found == editor.app.show.value }
 
   // A save that goes through settles it.
   expect not editor.press("so").contains("unsaved")

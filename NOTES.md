@@ -26,6 +26,8 @@
 14. Nothing that I type in a prompt runs as a command, until Enter or Esc has closed it. Ctrl-C and
     Ctrl-Z work there as they do anywhere.
 15. A typed level is the number that I typed, or it's refused. No key is silently dropped from it.
+16. Once the editor has found that the show's file may not hold the show, it never quits without
+    saving or keeping a copy, unless I chose to discard.
 
 ## Other rules
 - The stage is dark before the first cue.
@@ -54,13 +56,13 @@
   that began with `s` never quits. Esc at any question writes nothing, returns to the sheet and
   calls off the quit.
 - A save that fails gives the reason, and waits for `c`, which keeps a copy, or Esc. The copy is the
-  numbered one that Ctrl-C writes, and never replaces a file. It's written even if nothing is
-  marked unsaved, since the show's own file may be gone.
+  numbered one that Ctrl-C writes, and never replaces a file.
 - After that copy, "save and quit" quits with exit code 0 and prints where the copy is. After `s`,
   the sheet says where it is, and `s` still goes to the show's own file.
 - If the copy fails too, the same question stays up with both reasons, so `c` tries again.
-- A disk that fails during a save may have replaced the file all the same. So the show then stays
-  marked unsaved until a save goes through, even if I undo my changes, and that save may ask first.
+- Once a save has failed, or has found that something else changed the file, the show is marked
+  unsaved until a save goes through, whatever I undo. A disk that fails during a save may have
+  replaced the file all the same, so the next save may ask first.
 - At 80 columns the reason, both answers and the copy's name can be read, however long the paths.
 
 ### Restoring a look

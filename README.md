@@ -100,6 +100,9 @@ If a save fails, the editor says why. Press `c` to keep such a copy, or Esc to g
 a save, so after `s` the show is still marked unsaved, and `s` still goes to its own file. If you
 were quitting, the editor quits once the copy is written, and prints where it is.
 
+Once a save has failed, or has found that something else changed the file, the show is marked
+unsaved until a save goes through, whatever you undo. Quitting doesn't look at the file itself.
+
 ## What's proved
 
 Each rule holds for an action that finishes. The proofs don't rule out an internal error that stops
@@ -161,8 +164,8 @@ and each waiting cue begins on time, is only tested.
 - Each change to the show, a restore included, is one step for undo. Undo and redo bring back the
   show and the cursor, one step at a time.
 - Quitting with `q` drops unsaved changes only if you answer `n`, for "discard them". That covers
-  your changes since the show was opened or saved. If you've made none, the editor quits without
-  asking or keeping a copy, even if the file has gone or a save has just failed.
+  your changes since the show was opened or saved, and any show whose latest save didn't go through.
+  Otherwise the editor quits without asking or keeping a copy, even if the file has gone.
 - Only a successful save to the show's own file marks it as saved. A copy doesn't. A save skips its
   check for another program's changes only if you answer `o`, for "overwrite it".
 - Saving, or keeping a copy, ends the editor only once the file has been written. A save that the
@@ -186,7 +189,6 @@ and each waiting cue begins on time, is only tested.
 - Which answers lead to a quit, that Esc calls it off, the exit code, and what's said about a failed
   save or a copy. Generated answers, outside changes and refused writes are compared with a model,
   in [src/saving.tests](src/saving.tests). Long paths have only examples.
-- Noticing that a failed save may have replaced the file, so that the show stays marked unsaved.
 - The disk: what a save writes, noticing that something else has changed the file, crashes, several
   editors at once, links, and the rescue copy after Ctrl-C or a closed terminal, even if more
   signals follow or a call to the disk fails.

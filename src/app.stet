@@ -70,7 +70,8 @@ pub type App {
   pub parting_copy: Path? = none,
   // The show as it was opened, or last saved.
   pub readonly baseline: Frozen<Show>,
-  // A save has failed, but may have replaced the file, so undo can't make the show count as saved.
+  // The latest save failed, or found that something else had changed the file. So the file may not
+  // hold the baseline, and undo can't make the show count as saved.
   pub readonly is_file_in_doubt: Bool = false,
   history: History<Version> = History.new(),
 }
@@ -104,8 +105,7 @@ pub fn App.mark_saved(edit self) {
   @notice = :info("Saved.")
 }
 
-// If nothing was unsaved, the file has the same show whether or not the save reached it.
-pub fn App.doubt_file(edit self) { @is_file_in_doubt = @has_unsaved_changes() }
+pub fn App.doubt_file(edit self) { @is_file_in_doubt = true }
 
 // The cursor stops at the edges of the sheet.
 pub fn App.move_by(edit self, rows: Int, channels: Int) {

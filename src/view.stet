@@ -234,13 +234,10 @@ fn save(edit app: App, path: Path, after_save: AfterSave, overwrites: Bool = fal
     app.mark_saved()
     if after_save is :quit { ui.quit() }
   } catch e {
-    match e {
-      show_file.ChangedElsewhere(_) => app.mode = :confirming_overwrite(after_save)
-      io.Error(problem) => {
-        // That's how a failing disk is reported, which may be after the file has been replaced.
-        if problem.reason is :other { app.doubt_file() }
-        app.mode = :offering_copy(FailedSave { after_save, reason: "{problem}" })
-      }
+    app.doubt_file()
+    app.mode = match e {
+      show_file.ChangedElsewhere(_) => :confirming_overwrite(after_save)
+      io.Error(problem) => :offering_copy(FailedSave { after_save, reason: "{problem}" })
     }
   }
 }

@@ -38,11 +38,11 @@ fn Editor.press(edit self, keys: Str, text: Str) {
   }
 }
 
-fn Editor.quit(edit self) {
+fn Editor.quit(edit self, keys: Str = "q") {
   terminal = Exec.stream(@child, :input) else panic("it has no terminal")
 
   // Read to the end, since it can't end while the terminal's buffer is full.
-  terminal.add("q".bytes)
+  terminal.add(keys.bytes)
   while tasks.limit_waits(10s, () => terminal.next()) is not none {}
   if not exec.wait_for_end(@child) is :exited(0) { panic("it didn't end cleanly") }
 }
@@ -150,6 +150,7 @@ fn main() {
   io.make_folders("work/show.json")
   editor.press("s", "it's a folder")
   editor.press("c", "unsaved-show-2.json")
-  editor.quit()
+  editor.press("q", "Save your changes?")
+  editor.quit("n")
   session("unsaved-show-2.json", [("G", "at 42, carried from cue 2")])
 }

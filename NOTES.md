@@ -1,10 +1,7 @@
 # Notes
 
 ## Open questions
-- Should a restored look carry on into the cues after it? The ticket for `r` doesn't say, and none
-  of its cases shows it. Rules 2 and 3 say that it mustn't, and `r` ignores the cue-only switch, so
-  the next cue is always given what it needs to look as it did. To let the look carry on, both of
-  those rules would need an exception for `r`.
+None.
 
 ## Rules that must always hold
 1. A level carries forward until a later cue sets that channel. Zero is a level, and blank is not.
@@ -50,7 +47,8 @@
 - While I type a level, a paste adds its characters, and none of them is a command. If the keys
   don't fit in the cell, it shows the latest.
 - A file that isn't a valid show is refused with exit code 1, and left alone.
-- If something else has changed the file since it was opened or saved, a save asks first. If the
+- If something else has changed the file since it was opened or saved, a save asks first. `o`
+  overwrites the file, and `c` leaves it alone and keeps a copy, just as after a failed save. If the
   file is gone, or already holds the same show, it doesn't ask.
 - "Save and quit" quits with exit code 0 once the show is saved, even if it had to ask first. A save
   that began with `s` never quits. Esc at any question writes nothing, returns to the sheet and
@@ -59,18 +57,20 @@
   numbered one that Ctrl-C writes, and never replaces a file.
 - After that copy, "save and quit" quits with exit code 0 and prints where the copy is. After `s`,
   the sheet says where it is, and `s` still goes to the show's own file.
-- If the copy fails too, the same question stays up with both reasons, so `c` tries again.
+- If the copy fails, the same question stays up with that reason too, so `c` tries again.
 - Once a save has failed, or has found that something else changed the file, the show is marked
   unsaved until a save goes through, whatever I undo. A disk that fails during a save may have
   replaced the file all the same, so the next save may ask first.
-- At 80 columns the reason, both answers and the copy's name can be read, however long the paths.
+- At 80 columns the reason, every answer and the copy's name can be read, however long the paths.
 
 ### Restoring a look
 - `r` adds a cue below the cursor, with the look of any cue that I name. It sets just the channels
   that differ from the cue above it, which may be none. It has the number that `i` would give it, a
   label such as `Restore 6`, a new cue's times, and no link to the cue that I named.
 - Whatever the cue-only switch says, the next cue is given its old level in each channel that it
-  left blank and the new cue sets. The status line then says so.
+  left blank and the new cue sets. The status line then says so. So a restored look doesn't carry on
+  into later cues.
+- The levels that the next cue was given stay if I delete the restored cue.
 - The number is typed as the show spells it, with any spaces around it. Anything else gets "There's
   no such cue.", and can be corrected. Esc, or an answer that's empty or all spaces, changes nothing.
 
@@ -99,8 +99,11 @@
 ### Limits
 - Cues can't be renumbered. A run of cues inserted between two others gains a digit for every four,
   so the twentieth after cue 1 is 1.99999.
-- There's no "save as". The copy that a failed save offers serves for that.
+- There's no "save as". The copy that's offered when a save doesn't go through serves for that.
 - Quitting with nothing unsaved doesn't look at the file, so `q` doesn't ask if it has been deleted
   or replaced since.
+- `+` and `-` are single keys, so `+10` nudges the level and then sets it to 10.
+- The preview's bars keep their widths, so in a large show their captions are shortened, and may
+  read alike.
 - Undo has no limit, and each added channel keeps a copy of the whole show. Adding 500 channels to
   1,000 cues of 512 takes 3.7 GB.

@@ -53,6 +53,9 @@ Two things to know about a change for this cue only:
 | left, right | Scroll, if the channels don't all fit |
 | `p` or Esc | Return to the sheet |
 
+`+` and `-` are single keys, and not signs. So `+10` and Enter nudges the level, and then sets it
+to 10.
+
 While you type a level, Backspace or Ctrl-H rubs out one key, and Esc cancels. The moving keys, `c`,
 Ctrl-C and Ctrl-Z still work. Any other key shows in the cell, as `?` if it doesn't print or has Alt,
 and the level is refused until you rub it out.
@@ -71,6 +74,10 @@ Like any inserted cue, it changes no other cue's look, whatever the cue-only swi
 restored level would carry into the next cue, that cue is given its old level, and the status line
 says so. To let the restored level carry on, press `x` on the one that the next cue was given, with
 the switch at carry forward.
+
+The levels that the next cue was given stay there, even if you delete the restored cue. That cue
+takes those channels over, which can cut a slow fade short. Undo, or `x` on each level, takes them
+out.
 
 ## Times
 

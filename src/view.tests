@@ -210,6 +210,10 @@ test "single keys set full, zero and blank, and nudge a level" {
   expect house_after("+j++j-") == [100, 60, 0, none, none]
 }
 
+test "+ and - aren't signs" {
+  expect house_after("j{each("+", "-")}10\r") == [100, 10, 0, none, none]
+}
+
 test "a change carries forward, unless it's for this cue only" {
   expect screen_after("jjj40jj").contains("at 40, carried from cue 4")
   expect house_after(each("cjjj40\r", "jjj40c\r")) == [100, 50, 0, 40, 0]
@@ -361,6 +365,13 @@ test "r leaves the later looks as they were, and says so if the next cue was giv
   _ = editor.press("u")
   expect editor.app.show.value == templates.sample()
   expect not screen_after(each("jr1\r", "r1\r", "Gr1\r")).contains("now puts")
+}
+
+test "the levels that r gave the next cue stay if the restored cue is deleted, until undo or x" {
+  var editor = after(keys_to_cue("7") + "r6\rd")
+  expect editor.set_in("8") == "Right 45, Back 40, Moon 70, Fire 75, Flash 100"
+  _ = editor.press(each("uu", "lllxlxlllxllx"))
+  expect editor.app.show.value == templates.sample()
 }
 
 test "r refuses what isn't a cue's number as the show spells it, and it can be corrected" {

@@ -107,6 +107,9 @@ If a save fails, the editor says why. Press `c` to keep such a copy, or Esc to g
 a save, so after `s` the show is still marked unsaved, and `s` still goes to its own file. If you
 were quitting, the editor quits once the copy is written, and prints where it is.
 
+If something else has changed the file, a save asks first. Press `o` to overwrite that work, `c` to
+leave it alone and keep yours as such a copy, or Esc to go back.
+
 Once a save has failed, or has found that something else changed the file, the show is marked
 unsaved until a save goes through, whatever you undo. Quitting doesn't look at the file itself.
 
@@ -175,8 +178,8 @@ and each waiting cue begins on time, is only tested.
   Otherwise the editor quits without asking or keeping a copy, even if the file has gone.
 - Only a successful save to the show's own file marks it as saved. A copy doesn't. A save skips its
   check for another program's changes only if you answer `o`, for "overwrite it".
-- Saving, or keeping a copy, ends the editor only once the file has been written. A save that the
-  disk refuses always offers a copy.
+- Saving, or keeping a copy, ends the editor only once the file has been written. A save that
+  doesn't go through always offers a copy.
 - A copy never replaces a file. Nothing but a save or a copy writes a file.
 
 ## What's only tested

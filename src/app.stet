@@ -25,8 +25,10 @@ pub fn Field.prompt(self) -> Str {
 // until the save goes through, and no longer than the questions do.
 pub type AfterSave = keep_editing | quit
 
-// Why a save failed, and why the copy that was to stand in for it did too, if it has.
-pub data FailedSave { after_save: AfterSave, reason: Text, copy_reason: Text? = none }
+pub type SaveProblem = changed_elsewhere | refused(reason: Text)
+
+// Why a save didn't go through, and why the copy that was to stand in for it failed, if it has.
+pub data FailedSave { after_save: AfterSave, problem: SaveProblem, copy_reason: Text? = none }
 
 pub type Mode =
   | browsing
@@ -37,7 +39,6 @@ pub type Mode =
   | previewing(Playback)
   | reading_help
   | confirming_quit
-  | confirming_overwrite(AfterSave)
   | offering_copy(FailedSave)
 
 spec fn Cursor.is_in(self, show: Show) -> Bool {

@@ -248,9 +248,10 @@ pub fn Preview.listed(self, sheet: Sheet, now: Int) -> List<Listed> {
 pub table Question | shown: Str                            | keys: Str {
   sheet            | "all keys"                            | "sq"
   save_changes     | "Save your changes?"                  | "yn\x1b"
-  overwrite        | "Something else has changed the file" | "o\x1b"
+  overwrite        | "Something else has changed the file" | "oc\x1b"
+  overwrite_again  | "The copy failed:"                    | "oc\x1b"
   keep_copy        | "keep a copy"                         | "c\x1b"
-  copy_failed      | "The copy failed"                     | "c\x1b"
+  copy_failed      | "The copy failed too:"                | "c\x1b"
 }
 
 pub type Broken = nothing | own_file | every_file
@@ -279,8 +280,8 @@ pub fn Saving.press(edit self, key: Char) {
     (:sheet, 'q') if not @is_unsaved() => @has_quit = true
     (:sheet, 'q') => (@question, @wants_to_quit) = (:save_changes, true)
     (:save_changes, 'n') => @has_quit = true
-    (:sheet, 's') | (:save_changes, 'y') | (:overwrite, 'o') => @save()
-    (:keep_copy | :copy_failed, 'c') => @keep_copy()
+    (:sheet, 's') | (:save_changes, 'y') | (:overwrite | :overwrite_again, 'o') => @save()
+    (:keep_copy | :copy_failed | :overwrite | :overwrite_again, 'c') => @keep_copy()
     else => {}
   }
 }
@@ -289,7 +290,7 @@ fn Saving.save(edit self) {
   is_changed = @file is some(found) and found != @last_saved and found != @level
   if @broken is not :nothing {
     @question = :keep_copy
-  } else if is_changed and @question is not :overwrite {
+  } else if is_changed and @question is not :overwrite | :overwrite_again {
     @question = :overwrite
   } else {
     (@file, @last_saved) = (@level, @level)
@@ -301,7 +302,11 @@ fn Saving.save(edit self) {
 
 fn Saving.keep_copy(edit self) {
   if @broken is :every_file {
-    @question = :copy_failed
+    @question = if @question is :overwrite | :overwrite_again {
+      :overwrite_again
+    } else {
+      :copy_failed
+    }
   } else {
     @copies.push(@level)
     (@question, @has_quit) = (:sheet, @wants_to_quit)

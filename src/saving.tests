@@ -46,6 +46,40 @@ fn is_unsaved_sheet(screen: Str) -> Bool {
   screen.contains("all keys") and screen.lines()[0].ends_with("unsaved  CARRY FORWARD")
 }
 
+test "c keeps both versions when something else has changed the file" with scenarios {
+  scenarios.run(main.main, autostart: false, () => {
+    editor = editor_whose_file_has_changed()
+    theirs = read_file("show.json")
+    expect press(editor, "s").contains("o overwrite it  c keep a copy  Esc go back")
+    sheet = press(editor, "c")
+    expect is_unsaved_sheet(sheet) and sheet.contains("unsaved-show-1.json")
+
+    expect press(editor, "qy").contains("o overwrite it  c keep a copy and quit  Esc go back")
+    expect press(editor, "c").contains("your unsaved changes are in ./unsaved-show-2.json")
+    expect editor.exit_code() == 0 and read_file("show.json") == theirs
+    var mine = templates.sample()
+    mine.set_level(0, 1, 100, :carry_forward)
+    expect show_in("unsaved-show-1.json") == mine and show_in("unsaved-show-2.json") == mine
+  })
+}
+
+test "if the copy of my version fails, all three answers are still there" with scenarios {
+  answer = each("c", "o")
+  scenarios.run(main.main, autostart: false, () => {
+    editor = editor_whose_file_has_changed()
+    main_host().edit_disk(disk => { disk.denied = ["unsaved-show-1.json"] })
+    question = press(editor, "qyc")
+    expect question.contains("Something else") and question.contains("access is denied")
+    expect question.contains("o overwrite it  c keep a copy and quit  Esc go back")
+
+    main_host().edit_disk(disk => disk.denied.clear())
+    _ = press(editor, answer)
+    expect editor.exit_code() == 0
+    expect show_in(if answer == "c" { "unsaved-show-1.json" } else { "show.json" }).level(0, 1)
+      == 100
+  })
+}
+
 test "a failed save offers a copy, which doesn't count as a save" with scenarios {
   scenarios.run(main.main, autostart: false, () => {
     editor = open(misspelled)

@@ -3,7 +3,7 @@ import io
 import unicode
 import extra/term_ui as ui
 import extra/tui { Run, Style }
-import ./app { AfterSave, App, FailedSave, Field }
+import ./app { AfterSave, App, FailedSave, Field, SaveProblem }
 import ./drawing { muted, strong }
 import ./playback { Milliseconds, Playback }
 import ./preview
@@ -38,7 +38,8 @@ const help = """
 pub fn screen(edit app: App, path: Path) {
   // A save that doesn't check the file first needs the answer o.
   claim before show_file.overwrite(_, _) {
-    old app.mode is :confirming_overwrite(_) and is_typed('o') returned true
+    old app.mode is :offering_copy(FailedSave { problem: :changed_elsewhere, .. })
+      and is_typed('o') returned true
   }
 
   // A key with Alt does nothing, unless something is being typed. Any other key dismisses a notice,
@@ -70,8 +71,7 @@ pub fn screen(edit app: App, path: Path) {
     :previewing(playback) => preview_keys(edit app, playback.next, now)
     :reading_help => help_dialog(edit app)
     :confirming_quit => quit_dialog(edit app, path)
-    :confirming_overwrite(after_save) => overwrite_dialog(edit app, path, after_save)
-    :offering_copy(failure) => copy_dialog(edit app, failure)
+    :offering_copy(failure) => copy_dialog(edit app, path, failure)
   }
 }
 
@@ -216,12 +216,13 @@ fn save(edit app: App, path: Path, after_save: AfterSave, overwrites: Bool = fal
   claim (ui.quit called)
     == (after_save is :quit and (show_file.save returned _ or show_file.overwrite returned _))
   claim not ui.quit called or not app.has_unsaved_changes()
-  claim if app.mode is :confirming_overwrite(asked) { asked == after_save }
   claim if app.mode is :offering_copy(failure) { failure.after_save == after_save }
 
-  // A save that fails is never a dead end.
-  claim (app.mode is :offering_copy(_))
-    == (show_file.save failed io.Error(_) or show_file.overwrite failed _)
+  // A save that doesn't go through is never a dead end. Overwriting is offered only if something
+  // else has changed the file.
+  claim (app.mode is :offering_copy(_)) == (show_file.save failed _ or show_file.overwrite failed _)
+  claim (app.mode is :offering_copy(FailedSave { problem: :changed_elsewhere, .. }))
+    == (show_file.save failed show_file.ChangedElsewhere(_))
 
   app.mode = :browsing
   {
@@ -235,10 +236,12 @@ fn save(edit app: App, path: Path, after_save: AfterSave, overwrites: Bool = fal
     if after_save is :quit { ui.quit() }
   } catch e {
     app.doubt_file()
-    app.mode = match e {
-      show_file.ChangedElsewhere(_) => :confirming_overwrite(after_save)
-      io.Error(problem) => :offering_copy(FailedSave { after_save, reason: "{problem}" })
+    problem: SaveProblem = match e {
+      show_file.ChangedElsewhere(_) => :changed_elsewhere
+      io.Error(refusal) => :refused("{refusal}")
     }
+
+    app.mode = :offering_copy(FailedSave { after_save, problem })
   }
 }
 
@@ -291,26 +294,30 @@ fn quit_dialog(edit app: App, path: Path) {
   })
 }
 
-fn overwrite_dialog(edit app: App, path: Path, after_save: AfterSave) {
-  ui.dialog("overwrite", "Something else has changed the file", () => {
-    hints([("o", "overwrite it"), ("Esc", "go back")])
-    if is_typed('o') { save(edit app, path, after_save, overwrites: true) }
-    if ui.is_pressed(:escape) { app.mode = :browsing }
-  })
-}
-
-fn copy_dialog(edit app: App, failure: FailedSave) {
-  ui.dialog("copy", "Not saved", width: :fixed(72), gap: 1, () => {
+fn copy_dialog(edit app: App, path: Path, failure: FailedSave) {
+  can_overwrite = failure.problem is :changed_elsewhere
+  title = if can_overwrite { "Something else has changed the file" } else { "Not saved" }
+  ui.dialog("copy", title, width: :fixed(72), gap: 1, () => {
     ui.column(padding: (1, 0), () => {
-      ui.text(tail_of(failure.reason), problem_style)
+      match failure.problem {
+        :changed_elsewhere => ui.label("A copy leaves that file as it is.")
+        :refused(reason) => ui.text(tail_of(reason), problem_style)
+      }
+
       if failure.copy_reason is some(reason) {
-        ui.label("The copy failed too:")
+        ui.label(if can_overwrite { "The copy failed:" } else { "The copy failed too:" })
         ui.text(tail_of(reason), problem_style)
       }
     })
 
     action = if failure.after_save is :quit { "keep a copy and quit" } else { "keep a copy" }
-    hints([("c", action), ("Esc", "go back")])
+    var answers: List<(Str, Str)> = [("c", action), ("Esc", "go back")]
+    if can_overwrite { answers.insert(0, ("o", "overwrite it")) }
+    hints(answers)
+    if can_overwrite and is_typed('o') {
+      save(edit app, path, failure.after_save, overwrites: true)
+    }
+
     if is_typed('c') { keep_copy(edit app, failure) }
     if ui.is_pressed(:escape) { app.mode = :browsing }
   })

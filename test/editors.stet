@@ -7,7 +7,7 @@ import extra/tui
 // `screen` is a terminal emulator, on which the program's output is played.
 pub type Editor { pub child: exec.Child, screen: tui.Pane }
 
-// Runs the program on a file.
+// Runs the program on a file, or on the sample show if that's "".
 pub fn Editor.start(file: Str, folder: Path = "work") -> Editor {
   program = settings.program("PROGRAM") else panic("PROGRAM isn't set")
   options = exec.Start {
@@ -19,8 +19,13 @@ pub fn Editor.start(file: Str, folder: Path = "work") -> Editor {
     input_permit: exec.any_input(),
   }
 
-  :started(child) =
-    exec.start("{program} {exec.any_argument(file)}", options) else panic("it didn't start")
+  command: exec.Command = if file.is_empty() {
+    "{program}"
+  } else {
+    "{program} {exec.any_argument(file)}"
+  }
+
+  :started(child) = exec.start(command, options) else panic("it didn't start")
   var editor = Editor { child, screen: tui.Pane.new(80, 24, 0) }
   editor.press("", "CARRY FORWARD")
   editor

@@ -13,7 +13,7 @@ None.
    their waits and follows.
 7. The show that I save is the show that I get back, and my changes aren't dropped unless I say so.
 8. The editor never quits with my changes unwritten unless I chose to discard them. After Ctrl-C or
-   a signal it keeps them if it can.
+   a signal it keeps them if the disk allows, whatever the terminal does.
 9. The show counts as saved only when its own file holds it. A copy doesn't count.
 10. Once a cue has taken a channel, no earlier cue takes it back.
 11. A cue that a follow fires plays just as if I'd pressed Space at that instant. No cue is fired
@@ -61,6 +61,10 @@ None.
 - Once a save has failed, or has found that something else changed the file, the show is marked
   unsaved until a save goes through, whatever I undo. A disk that fails during a save may have
   replaced the file all the same, so the next save may ask first.
+- If the terminal stops taking output, keys are still read. Ctrl-C and a signal write their one copy
+  at once. `q` and Ctrl-C then wait for the terminal, so as to put it back. A signal waits four
+  seconds for that, and ends the editor within ten.
+- Ctrl-Z waits for such a terminal too. Ctrl-C calls that off, and other keys are dropped meanwhile.
 - At 80 columns the reason, every answer and the copy's name can be read, however long the paths.
 
 ### Restoring a look
@@ -105,5 +109,13 @@ None.
 - `+` and `-` are single keys, so `+10` nudges the level and then sets it to 10.
 - The preview's bars keep their widths, so in a large show their captions are shortened, and may
   read alike.
+- Keys are timed as the editor reads them. So an Esc and a later key may also count as Alt if both
+  arrive while it's busy, as with a slow save.
+- A terminal that's still frozen when a signal ends the editor is left on the editor's screen, and
+  isn't told the copy's name.
+- The few bytes that leave the full screen, and the closing message, can't be sent without blocking.
+  They're sent only once the terminal has taken all else, but it could freeze just then. On the way
+  out, the copy is already written, and a signal then takes just over ten seconds. At Ctrl-Z, a
+  signal would then keep no copy.
 - Undo has no limit, and each added channel keeps a copy of the whole show. Adding 500 channels to
   1,000 cues of 512 takes 3.7 GB.

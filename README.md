@@ -99,9 +99,10 @@ A show is JSON, like [src/sample.json](src/sample.json). Each cue has a level fo
 `null` for a blank. `fade` is its up time, and its down time too unless it has a `down`. It has a
 `wait` or a `follow` only if it uses one.
 
-If Ctrl-C or a closed terminal ends the editor, any unsaved work goes to a new
+If Ctrl-C, a signal or a closed terminal ends the editor, any unsaved work goes to a new
 `unsaved-show-N.json` in the working folder, which opens like any other show. If it can't be written
-there, it goes in `~/unsaved-shows`.
+there, it goes in `~/unsaved-shows`. The copy is written even if the terminal has frozen, and a
+signal still ends the editor within ten seconds. If such a terminal comes back later, type `reset`.
 
 If a save fails, the editor says why. Press `c` to keep such a copy, or Esc to go back. A copy isn't
 a save, so after `s` the show is still marked unsaved, and `s` still goes to its own file. If you
@@ -187,6 +188,10 @@ and each waiting cue begins on time, is only tested.
 - Which key does what, reading what's typed, which cue or channel gets a time or a name, and the
   clock that the preview is given. Generated keys are compared with a plain model, in
   [src/model.tests](src/model.tests), which also checks that no key edits the show in the preview.
+- That no key closes a prompt but Enter and Esc, and that Alt makes no key a command. Every key of
+  one byte, and the usual others, are tried with Alt on each screen, in
+  [src/keys.tests](src/keys.tests). That no key is dropped from a typed level is compared with the
+  model.
 - That every follow fires and every waiting cue begins on time, and that the levels are the same
   however late the screen is drawn or a key is read, even if several cues began in between.
   Generated waits, follows and pauses are compared with that model.
@@ -202,6 +207,9 @@ and each waiting cue begins on time, is only tested.
 - The disk: what a save writes, noticing that something else has changed the file, crashes, several
   editors at once, links, and the rescue copy after Ctrl-C or a closed terminal, even if more
   signals follow or a call to the disk fails.
+- That copy, and ending by the signal, if the terminal has frozen. That's tried on a fake one in
+  [src/freezing.tests](src/freezing.tests), and on a real one in
+  [test/frozen.stet](test/frozen.stet).
 
 The ranges of levels and times, and the spelling of cue numbers, are checked at run time as
 they're typed or read from a file.

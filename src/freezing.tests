@@ -70,7 +70,7 @@ table Place | keys: Str {
 }
 
 // None of these changes the show, from any of those places.
-type Event = nothing | key | resize | resume | suspend
+type Event = nothing | redraw | escape | resize | resume | suspend
 type Events = List<Event> where it.size <= 4
 
 table Stop  | signal: SignalKind {
@@ -94,7 +94,8 @@ test "whatever happens on a frozen terminal, the changes are kept and a signal e
     time = 3s + 1s * index
     match event {
       :nothing => {}
-      :key => Stdin.after(time, "\x0c")  // Ctrl-L draws the whole screen again.
+      :redraw => Stdin.after(time, "\x0c")
+      :escape => Stdin.after(time, "\x1b")
       :resize => {
         Terminal.after(time, 81 + index, 24)
         Signals.after(time, :winch)
@@ -118,6 +119,18 @@ test "whatever happens on a frozen terminal, the changes are kept and a signal e
   var edited = templates.sample()
   edited.set_level(0, 0, 55, :carry_forward)
   if has_changes { expect show_file.load("unsaved-show-1.json") == edited }
+}
+
+test "Esc on a frozen terminal doesn't turn a later Ctrl-C into Alt with that key" {
+  run_as_written()
+  Stdin.after(1s, "zjjjjp ")
+  Stdin.after(3s + 1ms * each(0..33), "\x1b")  // This is each moment between two frames.
+  Stdin.after(4s, "\x03")
+  Signals.after(6s, :term)
+  _ = run_with_freeze(1h, () => {
+    pause(5s)
+    expect Fs.files.keys() == ["unsaved-show-1.json"]
+  })
 }
 
 test "a signal keeps nothing that I discarded on a frozen terminal" {

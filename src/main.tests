@@ -124,11 +124,10 @@ test "whichever call to the disk fails, the changes are kept, and no earlier cop
   app.insert_cue(1)
 
   Fs.failing_calls = [each(0..40)]
-  rescue_changes(app)
+  words = rescue_changes(app) else panic("nothing was said")
   Fs.failing_calls = []
 
-  (_, some(reported)) =
-    Stderr.bytes.utf8_lossy().trim().cut_text("changes are in ") else panic("they weren't kept")
+  (_, some(reported)) = words.cut_text("changes are in ") else panic("they weren't kept")
   expect show_file.load(system.any_path(reported)) == app.show.value
   expect earlier.all(name => io.read_text(system.any_path(name)) == "an earlier copy")
 }

@@ -27,6 +27,7 @@ test "a second Ctrl-C doesn't stop the changes from being kept" with scenarios {
     set_disk_fault(:slow(400ms))
     editor.type_text("\x03")
     scenarios.wait(100ms)
+    editor.type_text("\x03")
     editor.signal(:int)  // That's how Ctrl-C arrives once the terminal has been put back.
     expect editor.wait_for_exit(5s) == 130
     expect_new_cue_in("unsaved-show-1.json")

@@ -57,8 +57,8 @@ Two things to know about a change for this cue only:
 to 10.
 
 While you type a level, Backspace or Ctrl-H rubs out one key, and Esc cancels. The moving keys, `c`,
-Ctrl-C and Ctrl-Z still work. Any other key shows in the cell, as `?` if it doesn't print or has Alt,
-and the level is refused until you rub it out.
+Ctrl-C and Ctrl-Z still work. Any other key shows in the cell, as `?` if it doesn't print or has
+Alt, and the level is refused until you rub it out.
 
 A key with Alt is never a command, though in a prompt Alt-Backspace, Alt-B, Alt-D and Alt-F work on
 words. A terminal sends Alt as an Esc before the key, so an Esc that another key follows within a
@@ -190,8 +190,8 @@ and each waiting cue begins on time, is only tested.
   [src/model.tests](src/model.tests), which also checks that no key edits the show in the preview.
 - That no key closes a prompt but Enter and Esc, and that Alt makes no key a command. Every key of
   one byte, and the usual others, are tried with Alt on each screen, in
-  [src/keys.tests](src/keys.tests). That no key is dropped from a typed level is compared with the
-  model.
+  [src/keys.tests](src/keys.tests). Levels typed with generated keys are compared with the model, so
+  that no key is dropped.
 - That every follow fires and every waiting cue begins on time, and that the levels are the same
   however late the screen is drawn or a key is read, even if several cues began in between.
   Generated waits, follows and pauses are compared with that model.

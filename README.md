@@ -187,7 +187,7 @@ and each waiting cue begins on time, is only tested.
 
 - Which key does what, reading what's typed, which cue or channel gets a time or a name, and the
   clock that the preview is given. Generated keys are compared with a plain model, in
-  [src/model.tests](src/model.tests), which also checks that no key edits the show in the preview.
+  [src/test_helpers/model.tests](src/test_helpers/model.tests), which also checks that no key edits the show in the preview.
 - That no key closes a prompt but Enter and Esc, and that Alt makes no key a command. Every key of
   one byte, and the usual others, are tried with Alt on each screen, in
   [src/keys.tests](src/keys.tests). Levels typed with generated keys are compared with the model, so

@@ -1,7 +1,8 @@
 // These tests send the real main the bytes that a terminal does, since it's main that says how
 // they're read as keys.
 import server/scenarios { write_file }
-import ./editors { escape, files_on_disk, open, press, show_in }
+import ./test_helpers/processes { files_on_disk, open, press, show_in }
+import ./test_helpers/terminals { escape }
 import ./main
 import ./templates
 

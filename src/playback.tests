@@ -1,4 +1,4 @@
-import ./model { Preview, Sheet }
+import ./test_helpers/model { Preview, Sheet }
 import ./timing { CueTime, Timing }
 
 // Each cue is its fade time, and its levels for two channels.

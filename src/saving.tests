@@ -1,8 +1,9 @@
 // These tests save and quit in the real main, on a simulated machine with a terminal of 80 columns.
 import server/scenarios { HostProcess, main_host, read_file, write_file }
-import ./editors { escape, files_on_disk, open, press, show_in }
+import ./test_helpers/processes { files_on_disk, open, press, show_in }
+import ./test_helpers/terminals { escape }
 import ./main
-import ./model { Broken, Saving }
+import ./test_helpers/model { Broken, Saving }
 import ./show { Show }
 import ./templates
 

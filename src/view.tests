@@ -2,46 +2,15 @@
 import system { FakeDisk }
 import extra/tui { Frame, Style }
 import ./app { Cursor }
-import ./model { Model, Preview, Sheet, Times, TypedLevel, Version, is_level_command }
-import ./screens
+import ./test_helpers/model { Model, Preview, Sheet, Times, TypedLevel, Version, is_level_command }
+import ./test_helpers/screens
 import ./show { Level, Show }
 import ./templates
+import ./test_helpers/editors { Editor, after, house_after, screen_after, squeezed }
+import ./test_helpers/terminals { backspace, clear_line, down, end, escape, page_down, right }
 import ./timing { CueTime, Timing }
 
 with Fs, Disk, FileInfo, FileControl = FakeDisk.new()
-
-const escape = "\x1b"
-const backspace = "\x7f"
-const clear_line = "\x15"
-const down = "\x1b[B"
-const right = "\x1b[C"
-const end = "\x1b[F"
-const page_down = "\x1b[6~"
-
-type Editor { app: App, session: ui.Session }
-
-fn Editor.frame(edit self) -> Frame {
-  @session.render((edit provider) => with ui.View = edit provider {
-    screen(edit @app, "show.json")
-  })
-}
-
-// Types the keys, and returns the text on the screen.
-fn Editor.press(edit self, keys: Str) -> Text {
-  @session.send_keys(keys)
-  @frame().text()
-}
-
-fn after(keys: Str) -> Editor {
-  var editor = Editor { app: App.new(templates.sample()), session: ui.Session.new((80, 24)) }
-  _ = editor.press(keys)
-  editor
-}
-
-fn screen_after(keys: Str) -> Text {
-  var editor = after("")
-  editor.press(keys)
-}
 
 test "cues run down the side, and channels across the top" {
   lines = squeezed(screen_after(""))
@@ -90,9 +59,6 @@ test "a tab in a label doesn't push the fade time out of its column" {
   expect screen_after("n{clear_line}\x1b[200~Act\tone\x1b[201~\r").lines()[4].contains(" 3s │")
 }
 
-// Returns the lines of a screen, with single spaces between their words.
-fn squeezed(screen: Str) -> List<Text> { screen.lines().map(line => line.words().list().join(" ")) }
-
 test "waits and follows each get a column once a cue has one" {
   expect squeezed(screen_after("w2\r"))[2].starts_with("Cue Label Fade Wait │")
   expect squeezed(screen_after("F0\r"))[2].starts_with("Cue Label Fade Follow │")
@@ -123,12 +89,6 @@ test "the status line says where a level comes from" {
   expect screen_after("jjj").contains("Channel 1 at 0, carried from cue 3")
   expect screen_after("jjjjjjj{end}hh").contains("Channel 10 at 75, carried from cue 6.5")
   expect screen_after("l").contains("Channel 2 at 0, not set yet")
-}
-
-// What the first five cues say about the house lights after these keys. They begin as 100, 50, 0
-// and two blanks.
-fn house_after(keys: Str) -> List<Level?> {
-  after(keys).app.show.cues[..5].map(cue => cue.levels[0])
 }
 
 test "a typed level is set by Enter, or by moving on" {
@@ -529,15 +489,6 @@ test "a save doesn't ask if the file is gone, or already holds this show" {
   expect show_file.load("show.json") == editor.app.show.value
 }
 
-// Lets time pass, and returns the levels that are printed under the preview's bars.
-fn Editor.levels_after(edit self, time: Duration) -> Text {
-  @session.advance(time)
-  text = @frame().text()
-  lines = text.lines()
-  floor = lines.find_where(line => line.contains("▔")) else panic("the preview isn't showing")
-  lines[floor + 1].words().list().join(" ")
-}
-
 test "the space bar fires a cue while an earlier one is still fading" {
   var editor = after("jjjjp")
   expect editor.levels_after(1m) == "0 70 85 70 50 90 100 0 0 20 0 0"
@@ -547,17 +498,6 @@ test "the space bar fires a cue while an earlier one is still fading" {
   expect both.contains("18.0s  5 channels") and both.contains("1.5s  2 channels")
   expect editor.levels_after(750ms) == "0 56 62 51 37 58 58 0 40 20 0 0"
   expect editor.levels_after(17250ms) == "0 60 30 25 20 15 0 0 80 20 0 0"
-}
-
-// Lets time pass, and returns the levels that are printed under the bars of these channels.
-fn Editor.levels_of(edit self, names: [Str], later: Duration) -> List<Int> {
-  printed = @levels_after(later)
-  levels = printed.words().filter_map(word => word.to_int())
-  names.map(
-    name => levels[
-      @app.show.channels.find_where(other => other == name) else panic("there's no {name}")
-    ]
-  )
 }
 
 // Whether a line of the screen has both of these texts.
@@ -668,7 +608,7 @@ test "the last cue's follow does nothing" {
 test "a follow fires a cue that was inserted after it, in a show that's opened again" {
   expect after("jjjjjjjjt0/2\rw0.25\rF0\risq").session.has_quit()
   show = show_file.load("show.json") else panic("it wasn't saved")
-  var editor = Editor { app: App.new(show), session: ui.Session.new((80, 24)) }
+  var editor = Editor.new(show)
   expect editor.press("jjjjjjjjp ").contains("Next: Cue 9 ")
   expect editor.levels_of(["Flash"], later: 249ms) == [0]
   expect editor.levels_of(["Flash"], later: 1ms) == [100]
@@ -865,15 +805,11 @@ fn Editor.take_step(edit self, edit model: Model, step: Step) {
   }
 }
 
-fn Editor.version(self) -> Version {
-  Version { sheet: Sheet.of(@app.show.value), row: @app.cursor.row, channel: @app.cursor.channel }
-}
-
 // Opens the small show with the cursor in this row, and returns a model of that too.
 fn small_editor(row: Size, is_cue_only: Bool, size: (Int, Int)) -> (Editor, Model) {
   show = Show.from_json(small_show)
   model = Model { now: Version { sheet: Sheet.of(show), row }, is_cue_only }
-  var editor = Editor { app: App.new(show), session: ui.Session.new(size) }
+  var editor = Editor.new(show, size)
   _ = editor.press("j".repeat(row) + if is_cue_only { "c" } else { "" })
   (editor, model)
 }
@@ -1079,7 +1015,7 @@ test "no number is cut short unmarked, whatever the width and the names" (
   show.rename_channel(0, name)
   show.set_timing(0, Timing { up: fade, down: fade })
   time = "{fade.text().without_trailing_zeros()}s"
-  var editor = Editor { app: App.new(show), session: ui.Session.new((columns, 24)) }
+  var editor = Editor.new(show, (columns, 24))
 
   // The sheet has the whole time and at least one whole level, or else says that it has no room.
   sheet = editor.press("")
@@ -1109,7 +1045,7 @@ test "no time is cut short or left out unmarked, whatever the width" (
   var show = Show.new(["A", "B", "C"])
   show.insert_cue(1)
   for row, timing in timings { show.set_timing(row, timing) }
-  var editor = Editor { app: App.new(show), session: ui.Session.new((columns, 24)) }
+  var editor = Editor.new(show, (columns, 24))
   lines = squeezed(editor.press("f"))
   for row, cue in Sheet.of(show).cues {
     whole = "{cue.number} " + screens.headed_times(cue.times).map(((_, time)) => time).join(" ")

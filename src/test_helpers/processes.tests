@@ -1,9 +1,7 @@
 // Types into the real main, on a simulated machine with a terminal of 80 columns.
 import extra/tui
 import server/scenarios { HostProcess, main_host, read_file, start_command }
-import ./show { Show }
-
-pub const escape = "\x1b"
+import ../show { Show }
 
 pub fn open(file: Str) -> HostProcess {
   editor = start_command(file, has_terminal: true)

@@ -1,8 +1,8 @@
 // A plain model of the editor, written from SPEC.md and NOTES.md, for view.tests to compare it
 // with. It calls none of the editor's rules, so that one slip can't change both.
 import extra/tui
-import ./show { Show }
-import ./timing { CueTime }
+import ../show { Show }
+import ../timing { CueTime }
 
 // These are in ms.
 pub data Times { up: Int = 3000, down: Int = 3000, wait: Int = 0, follow: Int? = none }

@@ -1,4 +1,4 @@
-// A plain model of the editor, written from SPEC.md and NOTES.md, for view.tests to compare it
+// A plain model of the editor, written from SPEC.md and NOTES.md, for the tests to compare it
 // with. It calls none of the editor's rules, so that one slip can't change both.
 import extra/tui
 import ../show { Show }

@@ -2,11 +2,11 @@
 import sockets { FakeSignals }
 import system { FakeDisk, FakeEnv, FakeLog, FakeStdin, FakeStdout, Stdout }
 import tasks
-import unix { FakeStderr, FakeTerminal, SignalKind, Stderr }
-import extra/tui
+import unix { FakeStderr, FakeTerminal, Stderr }
 import ./main
 import ./show_file
 import ./templates
+import ./test_helpers/terminals { Stop, replayed }
 
 with Env = FakeEnv.new(),
   Fs, Disk, FileInfo, FileControl = FakeDisk.new(),
@@ -73,13 +73,6 @@ table Place | keys: Str {
 type Event = nothing | redraw | escape | resize | resume | suspend
 type Events = List<Event> where it.size <= 4
 
-table Stop  | signal: SignalKind {
-  hangup    | :hup
-  interrupt | :int
-  quit      | :quit
-  terminate | :term
-}
-
 // With `has_ctrl_c`, that key comes five seconds before the signal.
 test "whatever happens on a frozen terminal, the changes are kept and a signal ends the editor" (
   place: Place,
@@ -141,12 +134,6 @@ test "a signal keeps nothing that I discarded on a frozen terminal" {
   expect Signals.exit_signal == :term and Fs.files.is_empty()
 }
 
-fn screen() -> Text {
-  var pane = tui.Pane.new(80, 24, 0)
-  _ = pane.push(Stdout.out)
-  pane.frame(0).text()
-}
-
 test "a terminal that recovers is brought up to date, though no more keys are typed" {
   run_as_written()
   for index, keys in ["55\r", "j", "n and on", "\r", each("", "\x1b[15~")] {
@@ -156,10 +143,10 @@ test "a terminal that recovers is brought up to date, though no more keys are ty
   Stdin.after(20s, "uuq")
   exit_code = run_with_freeze(10s, () => {
     pause(13s)
-    recovered = screen()
+    recovered = replayed(Stdout.out)
     Stdin.after(0s, "\x0c")
     pause(1s)
-    expect screen() == recovered and recovered.contains("House to hal…")
+    expect replayed(Stdout.out) == recovered and recovered.contains("House to hal…")
   })
 
   expect exit_code == 0
@@ -173,5 +160,6 @@ test "a terminal that recovers is put back, and told where the changes are" {
   is_signal = each(true, false)
   if is_signal { Signals.after(3s, :term) } else { Stdin.after(3s, "\x03") }
   expect run_with_freeze(if is_signal { 4s } else { 1h }, () => {}) == 130
-  expect screen().is_blank() and Stderr.bytes.contains("changes are in ./unsaved-show-1.json")
+  expect replayed(Stdout.out).is_blank()
+    and Stderr.bytes.contains("changes are in ./unsaved-show-1.json")
 }

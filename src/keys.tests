@@ -1,16 +1,15 @@
 // These tests send the real main the bytes that a terminal does, since it's main that says how
 // they're read as keys.
 import server/scenarios { write_file }
-import ./test_helpers/processes { files_on_disk, open, press, show_in }
-import ./test_helpers/terminals { escape }
-import ./main
 import ./templates
+import ./test_helpers/processes { files_on_disk, open, press, run_scene, show_in }
+import ./test_helpers/terminals { escape }
 
 fn alt(key: Str) -> Text { "\x1b{key}" }
 
 test "a key with Alt doesn't close a prompt, so the rest of a label isn't run" with scenarios {
   (key, word) = (each("\x7f", "b", "d", "f"), each("queen", "fades"))
-  scenarios.run(main.main, autostart: false, () => {
+  run_scene(() => {
     editor = open("")
     prompt = press(editor, "55\rjn{alt(key)}{word}")
     expect prompt.lines().any(line => line.contains("Cue label:") and line.contains(word))
@@ -27,7 +26,7 @@ test "a key with Alt doesn't close a prompt, so the rest of a label isn't run" w
 
 test "an Esc is Esc if the next key comes over a twentieth of a second later" with scenarios {
   run_as_written()
-  scenarios.run(main.main, autostart: false, () => {
+  run_scene(() => {
     editor = open("")
     editor.type_text("n!{escape}")
     scenarios.wait(51ms)
@@ -36,7 +35,7 @@ test "an Esc is Esc if the next key comes over a twentieth of a second later" wi
 }
 
 test "a key with Alt isn't a command or an answer, but Esc by itself is" with scenarios {
-  scenarios.run(main.main, autostart: false, () => {
+  run_scene(() => {
     editor = open("")
     sheet = press(editor, "55\rj")
     expect press(editor, alt("d") + alt("f")) == sheet
@@ -71,7 +70,7 @@ table Place   | keys: Str | shown: Str {
 test "no key with Alt does anything outside a prompt or a level" with scenarios {
   run_as_written()
   place = each(Place.all)
-  scenarios.run(main.main, autostart: false, () => {
+  run_scene(() => {
     editor = open(if place is :failed_save { "shwos/show.json" } else { "" })
     write_file("sample-show.json", "shopping list")
     screen = press(editor, "jl55\r{place.keys}")
@@ -83,7 +82,7 @@ test "no key with Alt does anything outside a prompt or a level" with scenarios 
 
 test "every key with Alt is one ? in a level" with scenarios {
   run_as_written()
-  scenarios.run(main.main, autostart: false, () => {
+  run_scene(() => {
     editor = open("")
     for key in every_key_with_alt() {
       expect press(editor, "5{key}").contains(" 5?_")
@@ -101,7 +100,7 @@ test "until Enter or Esc, no key closes a prompt or reaches the show" with scena
     .filled_by(128, byte => "{Char(u8(byte))}")
     // The last two are Ctrl-C and Ctrl-Z.
     .filter(key => key is not "\r" | "\x1b" | "\x03" | "\x1a")
-  scenarios.run(main.main, autostart: false, () => {
+  run_scene(() => {
     editor = open("")
     opened = press(editor, "55\rj{opener}")
     question = opened.lines()[22].cut(':').0

@@ -1,11 +1,11 @@
 // These tests run the real main on a simulated machine, where a signal can end it.
-import unix { SignalKind }
 import server/scenarios {
   HostProcess, becomes_true, main_host, read_file, set_disk_fault, start_command,
 }
-import ./main
 import ./show { Show }
 import ./templates
+import ./test_helpers/processes { run_scene }
+import ./test_helpers/terminals { Stop }
 
 fn editor_with_a_new_cue() -> HostProcess {
   editor = start_command("", has_terminal: true)
@@ -22,7 +22,7 @@ fn expect_new_cue_in(path: Str) {
 }
 
 test "a second Ctrl-C doesn't stop the changes from being kept" with scenarios {
-  scenarios.run(main.main, autostart: false, () => {
+  run_scene(() => {
     editor = editor_with_a_new_cue()
     set_disk_fault(:slow(400ms))
     editor.type_text("\x03")
@@ -34,16 +34,9 @@ test "a second Ctrl-C doesn't stop the changes from being kept" with scenarios {
   })
 }
 
-table Stop  | signal: SignalKind | exit_code: Int {
-  hangup    | :hup               | 129
-  interrupt | :int               | 130
-  quit      | :quit              | 131
-  terminate | :term              | 143
-}
-
 test "a signal during the copy that I asked for doesn't lose the changes" with scenarios {
   stop = each(Stop.all)
-  scenarios.run(main.main, autostart: false, () => {
+  run_scene(() => {
     editor = editor_with_a_new_cue()
     main_host().edit_disk(disk => { disk.denied = ["sample-show.json"] })
     set_disk_fault(:slow(400ms))
@@ -65,7 +58,7 @@ test "the changes are kept, whatever stops the editor and whatever follows" (
   first: Stop?,
   later: LaterStops,
 ) with scenarios {
-  scenarios.run(main.main, autostart: false, () => {
+  run_scene(() => {
     editor = editor_with_a_new_cue()
     set_disk_fault(:slow(400ms))
     if first is some(stop) { editor.signal(stop.signal) } else { editor.type_text("\x03") }

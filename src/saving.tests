@@ -1,11 +1,10 @@
 // These tests save and quit in the real main, on a simulated machine with a terminal of 80 columns.
 import server/scenarios { HostProcess, main_host, read_file, write_file }
-import ./test_helpers/processes { files_on_disk, open, press, show_in }
-import ./test_helpers/terminals { escape }
-import ./main
-import ./test_helpers/model { Broken, Saving }
 import ./show { Show }
 import ./templates
+import ./test_helpers/model { Broken, Saving }
+import ./test_helpers/processes { files_on_disk, open, press, run_scene, show_in }
+import ./test_helpers/terminals { escape }
 
 // Sets Left to full in the sample's first cue, while something else relabels that cue in the file.
 fn editor_whose_file_has_changed() -> HostProcess {
@@ -23,7 +22,7 @@ fn expect_overwritten() {
 }
 
 test "save and quit still quits if it has to ask before overwriting" with scenarios {
-  scenarios.run(main.main, autostart: false, () => {
+  run_scene(() => {
     editor = editor_whose_file_has_changed()
     _ = press(editor, "qyo")
     expect_overwritten()
@@ -32,7 +31,7 @@ test "save and quit still quits if it has to ask before overwriting" with scenar
 }
 
 test "Esc calls off the quit, so a later save doesn't end the editor" with scenarios {
-  scenarios.run(main.main, autostart: false, () => {
+  run_scene(() => {
     editor = editor_whose_file_has_changed()
     _ = press(editor, "qy{escape}")
     sheet = press(editor, "so")
@@ -48,7 +47,7 @@ fn is_unsaved_sheet(screen: Str) -> Bool {
 }
 
 test "c keeps both versions when something else has changed the file" with scenarios {
-  scenarios.run(main.main, autostart: false, () => {
+  run_scene(() => {
     editor = editor_whose_file_has_changed()
     theirs = read_file("show.json")
     expect press(editor, "s").contains("o overwrite it  c keep a copy  Esc go back")
@@ -66,7 +65,7 @@ test "c keeps both versions when something else has changed the file" with scena
 
 test "if the copy of my version fails, all three answers are still there" with scenarios {
   answer = each("c", "o")
-  scenarios.run(main.main, autostart: false, () => {
+  run_scene(() => {
     editor = editor_whose_file_has_changed()
     main_host().edit_disk(disk => { disk.denied = ["unsaved-show-1.json"] })
     question = press(editor, "qyc")
@@ -82,7 +81,7 @@ test "if the copy of my version fails, all three answers are still there" with s
 }
 
 test "a failed save offers a copy, which doesn't count as a save" with scenarios {
-  scenarios.run(main.main, autostart: false, () => {
+  run_scene(() => {
     editor = open(misspelled)
     offer = press(editor, "fs")
     expect offer.contains("no such file or folder") and offer.contains("c keep a copy  Esc go back")
@@ -102,7 +101,7 @@ test "a failed save offers a copy, which doesn't count as a save" with scenarios
 }
 
 test "Esc after a failed save writes nothing, and calls off the quit" with scenarios {
-  scenarios.run(main.main, autostart: false, () => {
+  run_scene(() => {
     editor = open(misspelled)
     expect is_unsaved_sheet(press(editor, "fqy{escape}")) and files_on_disk().is_empty()
     main_host().edit_disk(disk => { disk.folders["shwos"] = true })
@@ -114,7 +113,7 @@ test "Esc after a failed save writes nothing, and calls off the quit" with scena
 }
 
 test "the editor stays open if the copy fails too" with scenarios {
-  scenarios.run(main.main, autostart: false, settings: ["HOME=/home/sam"], () => {
+  run_scene(settings: ["HOME=/home/sam"], () => {
     main_host().edit_disk(disk => {
       disk.denied = ["unsaved-show-1.json", "/home/sam/unsaved-shows"]
     })
@@ -129,7 +128,7 @@ test "the editor stays open if the copy fails too" with scenarios {
 }
 
 test "Ctrl-C after a failed save keeps the changes, as it does anywhere" with scenarios {
-  scenarios.run(main.main, autostart: false, () => {
+  run_scene(() => {
     editor = open(misspelled)
     _ = press(editor, "f{each("s", "qy")}\x03")
     expect editor.exit_code() == 130 and show_in("unsaved-show-1.json").level(0, 0) == 100
@@ -154,7 +153,7 @@ fn editor_whose_stick_is_gone() -> HostProcess {
 
 test "after a failed save, q asks and Ctrl-C keeps a copy, though nothing was edited"
     with scenarios {
-  scenarios.run(main.main, autostart: false, () => {
+  run_scene(() => {
     editor = editor_whose_stick_is_gone()
     _ = press(editor, "\x03")
     expect editor.exit_code() == 130 and show_in("unsaved-show-1.json").level(0, 0) == 100
@@ -162,7 +161,7 @@ test "after a failed save, q asks and Ctrl-C keeps a copy, though nothing was ed
 }
 
 test "a save that goes through clears the mark that a failed one left" with scenarios {
-  scenarios.run(main.main, autostart: false, () => {
+  run_scene(() => {
     editor = editor_whose_stick_is_gone()
     _ = press(editor, escape)
     main_host().edit_disk(disk => { disk.folders["usb"] = true })
@@ -173,7 +172,7 @@ test "a save that goes through clears the mark that a failed one left" with scen
 }
 
 test "a show is unsaved once a save has found that something else changed its file" with scenarios {
-  scenarios.run(main.main, autostart: false, () => {
+  run_scene(() => {
     sample = templates.sample().to_json()
     write_file("a.json", sample)
     editor = open("a.json")
@@ -191,7 +190,7 @@ test "the reason, the answers and the copy's name can be read, however long the 
   folder = each("w", "月").repeat(each(1, 20, 30, 40, 50, 60, 80))
     + "/"
     + "a long way/".repeat(each(0, 150))
-  scenarios.run(main.main, autostart: false, settings: ["HOME=/home/{folder}sam"], () => {
+  run_scene(settings: ["HOME=/home/{folder}sam"], () => {
     editor = open("'{folder}hamlet.json'")
     main_host().edit_disk(disk => { disk.denied = ["unsaved-show-1.json", "/home"] })
     offer = press(editor, "fs")
@@ -284,7 +283,7 @@ fn expect_same(editor: HostProcess, model: Saving, has_just_copied: Bool) {
 test "the editor saves, asks and quits just when a model does" (attempts: [Attempt; 8])
     with scenarios {
   set_time_limit(120s)
-  scenarios.run(main.main, autostart: false, () => {
+  run_scene(() => {
     write_file("show.json", show_at(1))
     var editor = open("show.json"), model = Saving.open(1)
     for attempt in attempts {

@@ -1,8 +1,15 @@
 // Types into the real main, on a simulated machine with a terminal of 80 columns.
-import extra/tui
 import server/scenarios { HostProcess, main_host, read_file, start_command }
+import ../main
 import ../show { Show }
+import ./terminals { replayed }
 
+// Runs the scene on a machine that has the editor installed. A setting is "NAME=value".
+pub fn run_scene(settings: [Str] = [], scene: fn()) {
+  scenarios.run(main.main, autostart: false, settings: settings, scene)
+}
+
+// Starts the editor on a file, or on the sample show if that's "".
 pub fn open(file: Str) -> HostProcess {
   editor = start_command(file, has_terminal: true)
   expect press(editor, "").contains("CARRY FORWARD")
@@ -13,9 +20,7 @@ pub fn open(file: Str) -> HostProcess {
 pub fn press(editor: HostProcess, keys: Str) -> Text {
   editor.type_text(keys)
   scenarios.wait(1s)
-  var pane = tui.Pane.new(80, 24, 0)
-  _ = pane.push(editor.terminal_output().bytes)
-  pane.frame(0).text()
+  replayed(editor.terminal_output().bytes)
 }
 
 pub fn show_in(path: Str) -> Show {

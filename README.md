@@ -208,7 +208,7 @@ and each waiting cue begins on time, is only tested.
   editors at once, links, and the rescue copy after Ctrl-C or a closed terminal, even if more
   signals follow or a call to the disk fails.
 - That copy, and ending by the signal, if the terminal has frozen. That's tried on a fake one in
-  [src/freezing.tests](src/freezing.tests), and on a real one in
+  [src/editor_tests/starting_and_stopping.tests](src/editor_tests/starting_and_stopping.tests), and on a real one in
   [test/frozen.stet](test/frozen.stet).
 
 The ranges of levels and times, and the spelling of cue numbers, are checked at run time as

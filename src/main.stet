@@ -56,7 +56,7 @@ fn describe_copy(copy_path: Path) -> Text { "your unsaved changes are in {copy_p
 
 // After Ctrl-C or a closed terminal, nobody has said whether the changes are wanted. So they're
 // kept, but not in the show's own file. Returns what to tell the user.
-fn rescue_changes(app: App) -> Text? {
+pub fn rescue_changes(app: App) -> Text? {
   if not app.has_unsaved_changes() { return none }
   copy_path = show_file.save_rescue_copy(app.show.value) catch e {
     return "couldn't keep your unsaved changes: {e}"

@@ -190,7 +190,7 @@ and each waiting cue begins on time, is only tested.
   [src/test_helpers/model.tests](src/test_helpers/model.tests), which also checks that no key edits the show in the preview.
 - That no key closes a prompt but Enter and Esc, and that Alt makes no key a command. Every key of
   one byte, and the usual others, are tried with Alt on each screen, in
-  [src/keys.tests](src/keys.tests). Levels typed with generated keys are compared with the model, so
+  [src/editor_tests/alt_keys.tests](src/editor_tests/alt_keys.tests). Levels typed with generated keys are compared with the model, so
   that no key is dropped.
 - That every follow fires and every waiting cue begins on time, and that the levels are the same
   however late the screen is drawn or a key is read, even if several cues began in between.
@@ -203,7 +203,7 @@ and each waiting cue begins on time, is only tested.
   stay in order relies on that.
 - Which answers lead to a quit, that Esc calls it off, the exit code, and what's said about a failed
   save or a copy. Generated answers, outside changes and refused writes are compared with a model,
-  in [src/saving.tests](src/saving.tests). Long paths have only examples.
+  in [src/editor_tests/failed_saves.tests](src/editor_tests/failed_saves.tests). Long paths have only examples.
 - The disk: what a save writes, noticing that something else has changed the file, crashes, several
   editors at once, links, and the rescue copy after Ctrl-C or a closed terminal, even if more
   signals follow or a call to the disk fails.

@@ -1,11 +1,14 @@
-// These tests run the real main on a simulated machine, where a signal can end it.
+// Signals that arrive while a copy is being written to a slow disk. These tests run the real main
+// on a simulated machine, where a signal can end it.
 import server/scenarios {
   HostProcess, becomes_true, main_host, read_file, set_disk_fault, start_command,
 }
-import ./show { Show }
-import ./templates
-import ./test_helpers/processes { run_scene }
-import ./test_helpers/terminals { Stop }
+import ../show { Show }
+import ../templates
+import ../test_helpers/processes { run_scene }
+import ../test_helpers/terminals { Stop }
+
+with scenarios
 
 fn editor_with_a_new_cue() -> HostProcess {
   editor = start_command("", has_terminal: true)
@@ -21,7 +24,7 @@ fn expect_new_cue_in(path: Str) {
   expect read_file(path) is some(kept) and Show.from_json(kept) == edited
 }
 
-test "a second Ctrl-C doesn't stop the changes from being kept" with scenarios {
+test "a second Ctrl-C doesn't stop the changes from being kept" {
   run_scene(() => {
     editor = editor_with_a_new_cue()
     set_disk_fault(:slow(400ms))
@@ -34,7 +37,7 @@ test "a second Ctrl-C doesn't stop the changes from being kept" with scenarios {
   })
 }
 
-test "a signal during the copy that I asked for doesn't lose the changes" with scenarios {
+test "a signal during the copy that I asked for doesn't lose the changes" {
   stop = each(Stop.all)
   run_scene(() => {
     editor = editor_with_a_new_cue()
@@ -57,7 +60,7 @@ type LaterStops = List<(Pause, Stop)> where it.size <= 4
 test "the changes are kept, whatever stops the editor and whatever follows" (
   first: Stop?,
   later: LaterStops,
-) with scenarios {
+) {
   run_scene(() => {
     editor = editor_with_a_new_cue()
     set_disk_fault(:slow(400ms))

@@ -1,10 +1,13 @@
-// These tests save and quit in the real main, on a simulated machine with a terminal of 80 columns.
+// The questions after a save that's refused, or finds that something else has changed the file, and
+// the copy that they offer. These tests run the real main.
 import server/scenarios { HostProcess, main_host, read_file, write_file }
-import ./show { Show }
-import ./templates
-import ./test_helpers/model { Broken, Saving }
-import ./test_helpers/processes { files_on_disk, open, press, run_scene, show_in }
-import ./test_helpers/terminals { escape }
+import ../show { Show }
+import ../templates
+import ../test_helpers/model { Broken, Saving }
+import ../test_helpers/processes { files_on_disk, open, press, run_scene, show_in }
+import ../test_helpers/terminals { escape }
+
+with scenarios
 
 // Sets Left to full in the sample's first cue, while something else relabels that cue in the file.
 fn editor_whose_file_has_changed() -> HostProcess {
@@ -21,7 +24,7 @@ fn expect_overwritten() {
   expect saved.cues[0].label == "Preset" and saved.level(0, 1) == 100
 }
 
-test "save and quit still quits if it has to ask before overwriting" with scenarios {
+test "save and quit still quits if it has to ask before overwriting" {
   run_scene(() => {
     editor = editor_whose_file_has_changed()
     _ = press(editor, "qyo")
@@ -30,7 +33,7 @@ test "save and quit still quits if it has to ask before overwriting" with scenar
   })
 }
 
-test "Esc calls off the quit, so a later save doesn't end the editor" with scenarios {
+test "Esc calls off the quit, so a later save doesn't end the editor" {
   run_scene(() => {
     editor = editor_whose_file_has_changed()
     _ = press(editor, "qy{escape}")
@@ -46,7 +49,7 @@ fn is_unsaved_sheet(screen: Str) -> Bool {
   screen.contains("all keys") and screen.lines()[0].ends_with("unsaved  CARRY FORWARD")
 }
 
-test "c keeps both versions when something else has changed the file" with scenarios {
+test "c keeps both versions when something else has changed the file" {
   run_scene(() => {
     editor = editor_whose_file_has_changed()
     theirs = read_file("show.json")
@@ -63,7 +66,7 @@ test "c keeps both versions when something else has changed the file" with scena
   })
 }
 
-test "if the copy of my version fails, all three answers are still there" with scenarios {
+test "if the copy of my version fails, all three answers are still there" {
   answer = each("c", "o")
   run_scene(() => {
     editor = editor_whose_file_has_changed()
@@ -80,7 +83,7 @@ test "if the copy of my version fails, all three answers are still there" with s
   })
 }
 
-test "a failed save offers a copy, which doesn't count as a save" with scenarios {
+test "a failed save offers a copy, which doesn't count as a save" {
   run_scene(() => {
     editor = open(misspelled)
     offer = press(editor, "fs")
@@ -100,7 +103,7 @@ test "a failed save offers a copy, which doesn't count as a save" with scenarios
   })
 }
 
-test "Esc after a failed save writes nothing, and calls off the quit" with scenarios {
+test "Esc after a failed save writes nothing, and calls off the quit" {
   run_scene(() => {
     editor = open(misspelled)
     expect is_unsaved_sheet(press(editor, "fqy{escape}")) and files_on_disk().is_empty()
@@ -112,7 +115,7 @@ test "Esc after a failed save writes nothing, and calls off the quit" with scena
   })
 }
 
-test "the editor stays open if the copy fails too" with scenarios {
+test "the editor stays open if the copy fails too" {
   run_scene(settings: ["HOME=/home/sam"], () => {
     main_host().edit_disk(disk => {
       disk.denied = ["unsaved-show-1.json", "/home/sam/unsaved-shows"]
@@ -127,7 +130,7 @@ test "the editor stays open if the copy fails too" with scenarios {
   })
 }
 
-test "Ctrl-C after a failed save keeps the changes, as it does anywhere" with scenarios {
+test "Ctrl-C after a failed save keeps the changes, as it does anywhere" {
   run_scene(() => {
     editor = open(misspelled)
     _ = press(editor, "f{each("s", "qy")}\x03")
@@ -151,8 +154,7 @@ fn editor_whose_stick_is_gone() -> HostProcess {
   editor
 }
 
-test "after a failed save, q asks and Ctrl-C keeps a copy, though nothing was edited"
-    with scenarios {
+test "after a failed save, q asks and Ctrl-C keeps a copy, though nothing was edited" {
   run_scene(() => {
     editor = editor_whose_stick_is_gone()
     _ = press(editor, "\x03")
@@ -160,7 +162,7 @@ test "after a failed save, q asks and Ctrl-C keeps a copy, though nothing was ed
   })
 }
 
-test "a save that goes through clears the mark that a failed one left" with scenarios {
+test "a save that goes through clears the mark that a failed one left" {
   run_scene(() => {
     editor = editor_whose_stick_is_gone()
     _ = press(editor, escape)
@@ -171,7 +173,7 @@ test "a save that goes through clears the mark that a failed one left" with scen
   })
 }
 
-test "a show is unsaved once a save has found that something else changed its file" with scenarios {
+test "a show is unsaved once a save has found that something else changed its file" {
   run_scene(() => {
     sample = templates.sample().to_json()
     write_file("a.json", sample)
@@ -184,8 +186,7 @@ test "a show is unsaved once a save has found that something else changed its fi
   })
 }
 
-test "the reason, the answers and the copy's name can be read, however long the paths"
-    with scenarios {
+test "the reason, the answers and the copy's name can be read, however long the paths" {
   run_as_written()  // The shorter tests above run this code with damaged inputs.
   folder = each("w", "月").repeat(each(1, 20, 30, 40, 50, 60, 80))
     + "/"
@@ -280,8 +281,7 @@ fn expect_same(editor: HostProcess, model: Saving, has_just_copied: Bool) {
   }
 }
 
-test "the editor saves, asks and quits just when a model does" (attempts: [Attempt; 8])
-    with scenarios {
+test "the editor saves, asks and quits just when a model does" (attempts: [Attempt; 8]) {
   set_time_limit(120s)
   run_scene(() => {
     write_file("show.json", show_at(1))

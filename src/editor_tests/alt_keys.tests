@@ -1,13 +1,15 @@
 // These tests send the real main the bytes that a terminal does, since it's main that says how
 // they're read as keys.
 import server/scenarios { write_file }
-import ./templates
-import ./test_helpers/processes { files_on_disk, open, press, run_scene, show_in }
-import ./test_helpers/terminals { escape }
+import ../templates
+import ../test_helpers/processes { files_on_disk, open, press, run_scene, show_in }
+import ../test_helpers/terminals { escape }
+
+with scenarios
 
 fn alt(key: Str) -> Text { "\x1b{key}" }
 
-test "a key with Alt doesn't close a prompt, so the rest of a label isn't run" with scenarios {
+test "a key with Alt doesn't close a prompt, so the rest of a label isn't run" {
   (key, word) = (each("\x7f", "b", "d", "f"), each("queen", "fades"))
   run_scene(() => {
     editor = open("")
@@ -24,7 +26,7 @@ test "a key with Alt doesn't close a prompt, so the rest of a label isn't run" w
   })
 }
 
-test "an Esc is Esc if the next key comes over a twentieth of a second later" with scenarios {
+test "an Esc is Esc if the next key comes over a twentieth of a second later" {
   run_as_written()
   run_scene(() => {
     editor = open("")
@@ -34,7 +36,7 @@ test "an Esc is Esc if the next key comes over a twentieth of a second later" wi
   })
 }
 
-test "a key with Alt isn't a command or an answer, but Esc by itself is" with scenarios {
+test "a key with Alt isn't a command or an answer, but Esc by itself is" {
   run_scene(() => {
     editor = open("")
     sheet = press(editor, "55\rj")
@@ -67,7 +69,7 @@ table Place   | keys: Str | shown: Str {
   failed_save | "s"       | "Not saved"
 }
 
-test "no key with Alt does anything outside a prompt or a level" with scenarios {
+test "no key with Alt does anything outside a prompt or a level" {
   run_as_written()
   place = each(Place.all)
   run_scene(() => {
@@ -80,7 +82,7 @@ test "no key with Alt does anything outside a prompt or a level" with scenarios 
   })
 }
 
-test "every key with Alt is one ? in a level" with scenarios {
+test "every key with Alt is one ? in a level" {
   run_as_written()
   run_scene(() => {
     editor = open("")
@@ -93,7 +95,7 @@ test "every key with Alt is one ? in a level" with scenarios {
   })
 }
 
-test "until Enter or Esc, no key closes a prompt or reaches the show" with scenarios {
+test "until Enter or Esc, no key closes a prompt or reaches the show" {
   run_as_written()
   opener = each("n", "N", "t", "w", "F", "r")
   plain_keys = List

@@ -9,6 +9,14 @@ test "? lists the keys" {
   expect screen_after("?").contains("Leave it blank") and after("?{escape}").app.mode is :browsing
 }
 
+test "the list of keys takes no command, and q or ? just closes it" {
+  var editor = after("z?")
+  list = editor.press("")
+  for key in ["d", "f", "s"] { expect editor.press(key) == list }
+  expect editor.press(each("q", "?")) == screen_after("z")
+  expect not editor.session.has_quit() and Fs.files.is_empty()
+}
+
 test "the list of keys is whole at 80 by 24" {
   shown = screen_after("?")
   expect help.lines().all(line => shown.contains(line)) and shown.contains("Esc go back")

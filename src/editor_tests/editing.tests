@@ -1,13 +1,23 @@
 // Naming, inserting and deleting, and undoing any edit.
+import system { FakeDisk }
 import ../app { Cursor }
+import ../show_file
 import ../templates
 import ../test_helpers/editors { after, house_after, screen_after }
-import ../test_helpers/terminals { escape }
+import ../test_helpers/terminals { clear_line, escape }
+
+with Fs, Disk, FileInfo, FileControl = FakeDisk.new()
 
 test "cues and channels can be named, with letters that are otherwise commands" {
   expect after("n, dim quickly\r").app.show.cues[0].label == "Preset, dim quickly"
   expect after("aNSpot\r").app.show.channels[12] == "Spot"
   expect after("nOops{escape}").app.show.value == templates.sample()
+}
+
+test "a name loses the spaces around it, and may be empty" {
+  _ = after("jn{clear_line}  Half  \rjn{clear_line}\rN{clear_line}\rs")
+  saved = show_file.load("show.json") else panic("it wasn't saved")
+  expect saved.cues[1].label == "Half" and saved.cues[2].label == "" and saved.channels[0] == ""
 }
 
 test "a cue is inserted below or above the cursor, and selected" {
@@ -19,6 +29,15 @@ test "a cue is inserted below or above the cursor, and selected" {
 test "deleting a cue follows the cue-only switch" {
   expect house_after("jjd") == [100, 50, none, none, none]
   expect house_after("cjjd") == [100, 50, 0, none, none]
+}
+
+test "undoing a deletion returns to that cue, and leaves the cue-only switch as it is" {
+  var editor = after("")
+  expect editor.press("jjcd").contains("Deleted cue 3. Press u to undo.")
+  sheet = editor.press("u")
+  expect editor.app.show.cues[editor.app.cursor.row].number == "3"
+  expect not sheet.contains("unsaved") and sheet.contains("THIS CUE ONLY")
+  expect editor.press("u").contains("There's nothing to undo.")
 }
 
 test "the only cue can't be deleted" {

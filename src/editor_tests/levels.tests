@@ -4,7 +4,9 @@ import ../app { Cursor }
 import ../templates
 import ../test_helpers/editors { after, house_after, screen_after }
 import ../test_helpers/model { TypedLevel, is_level_command }
-import ../test_helpers/terminals { backspace, clear_line, down, escape, right }
+import ../test_helpers/terminals {
+  backspace, clear_line, down, end, escape, home, page_up, pasted, right,
+}
 import ../timing { Timing }
 
 test "a typed level is set by Enter, or by moving on" {
@@ -12,6 +14,14 @@ test "a typed level is set by Enter, or by moving on" {
   expect house_after("1{down}2j3j4\r") == [1, 2, 3, 4, none]
   expect house_after("75{backspace}\r") == [7, 50, 0, none, none]
   expect screen_after("75").contains("75_")
+}
+
+test "a key that jumps sets a typed level too" {
+  var editor = after("")
+  expect editor.press("G{end}{page_up}{home}").contains("Channel 1 at 0, carried from cue 3")
+  _ = editor.press("40{page_up}")
+  expect editor.app.show.cues[5].number == "6" and editor.app.show.cues[5].levels[0] == 40
+  expect editor.app.cursor == Cursor {}
 }
 
 test "a typed level can be abandoned" {
@@ -81,9 +91,24 @@ test "c isn't part of a level" {
   expect editor.app.show.level(0, 0) == 40 and editor.app.reach is :cue_only
 }
 
+test "a paste adds its characters to a level, and none of them is a command" {
+  var editor = after("4")
+  shown = editor.press(pasted("c0"))
+  expect shown.contains(" 4c0_") and shown.contains("CARRY FORWARD")
+  expect editor.press("\r").contains("A level is") and not editor.app.has_unsaved_changes()
+  _ = editor.press("{backspace}{backspace}{pasted("5")}\r")
+  expect editor.app.show.level(0, 0) == 45
+}
+
 test "single keys set full, zero and blank, and nudge a level" {
   expect house_after("zjxjfj-") == [0, none, 100, 95, none]
   expect house_after("+j++j-") == [100, 60, 0, none, none]
+}
+
+test "= nudges a level up, and each nudge is a step for undo" {
+  var editor = after("")
+  expect editor.press("j==").contains("Channel 1 at 60, set in this cue")
+  expect editor.press("u").contains("Channel 1 at 55, set in this cue")
 }
 
 test "+ and - aren't signs" {

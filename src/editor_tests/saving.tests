@@ -4,7 +4,7 @@ import io
 import system { FakeDisk }
 import ../show_file
 import ../templates
-import ../test_helpers/editors { after }
+import ../test_helpers/editors { Editor, after, screen_after }
 import ../test_helpers/terminals { escape }
 
 with Fs, Disk, FileInfo, FileControl = FakeDisk.new()
@@ -25,6 +25,28 @@ test "changes are saved, kept or discarded as the user answers" {
   expect after("zqn").session.has_quit() and show_file.load("show.json") is none
   editor = after("zqy")
   expect editor.session.has_quit() and show_file.load("show.json") == editor.app.show.value
+}
+
+test "calling off a quit from the preview goes back to the sheet" {
+  var editor = after("zp ")
+  expect editor.press("q").contains("Save your changes?")
+  expect editor.press(escape) == screen_after("z")
+}
+
+test "a file that was written by hand opens as saved, and s writes it in the usual form" {
+  io.save(
+    "show.json",
+    `{"channels":["A"],"cues":[{"number":"1","fade":2,"down":2,"wait":0,"levels":[5]},`
+      + `{"number":"2","levels":[null]}]}`,
+  )
+  var editor = Editor.new(show_file.load("show.json") else panic("it's there"))
+  sheet = editor.press("")
+  expect not sheet.contains("unsaved") and not sheet.contains("Wait")
+  _ = editor.press("s")
+  expect io.read_text("show.json")
+    == `{"channels":["A"],"cues":[{"number":"1","label":"","fade":2.00,"levels":[5]},`
+      + `{"number":"2","label":"","fade":3.00,"levels":[null]}]}`
+      + "\n"
 }
 
 test "a save that fails says so, and doesn't quit" {

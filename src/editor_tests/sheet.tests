@@ -5,7 +5,7 @@ import ../show { Show }
 import ../test_helpers/editors { Editor, after, screen_after, squeezed }
 import ../test_helpers/model { Sheet }
 import ../test_helpers/screens
-import ../test_helpers/terminals { clear_line, down, end, page_down, right }
+import ../test_helpers/terminals { clear_line, down, end, page_down, pasted, right }
 import ../timing { CueTime, Timing }
 
 test "cues run down the side, and channels across the top" {
@@ -52,7 +52,7 @@ test "the longest fade time is shown whole" {
 }
 
 test "a tab in a label doesn't push the fade time out of its column" {
-  expect screen_after("n{clear_line}\x1b[200~Act\tone\x1b[201~\r").lines()[4].contains(" 3s │")
+  expect screen_after("n{clear_line}{pasted("Act\tone")}\r").lines()[4].contains(" 3s │")
 }
 
 test "waits and follows each get a column once a cue has one" {

@@ -7,8 +7,12 @@ pub const backspace = "\x7f"
 pub const clear_line = "\x15"
 pub const down = "\x1b[B"
 pub const right = "\x1b[C"
+pub const home = "\x1b[H"
 pub const end = "\x1b[F"
+pub const page_up = "\x1b[5~"
 pub const page_down = "\x1b[6~"
+
+pub fn pasted(text: Str) -> Text { "\x1b[200~{text}\x1b[201~" }
 
 // The signals that stop the editor.
 pub table Stop | signal: SignalKind | exit_code: Int {

@@ -1,4 +1,5 @@
-// What the sheet and the preview share as they draw.
+// The styles that the screens share, and the ways that they make things fit.
+import unicode
 import extra/tui { Frame, Style }
 
 pub const plain = Style {}
@@ -36,3 +37,8 @@ pub fn scrolled(first: Size, selected: Size, visible: Size, count: Size) -> Size
 
   first.clamp(max(selected + 1 - visible, 0), min(selected, count - visible))
 }
+
+// Shortens a text that has a path in it from the left, since what matters comes last: the reason
+// for a failure, or a copy's name. What's left fits in one line at 80 columns, beside a short
+// caption.
+pub fn tail_of(text: Str) -> Text { unicode.truncate_start(text, 64) }

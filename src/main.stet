@@ -12,15 +12,16 @@ import unix { SignalKind }
 import extra/term_ui as ui
 import ./alt_keys { AltKeys }
 import ./app { App }
+import ./saving
 import ./show_file
 import ./slow_terminal { Backlog, Buffers, HeldOutput, PatientScreen }
 import ./templates
 import ./view
 
 // The claims on these functions keep changes from being lost, so no other code may do their jobs.
-claim never uses ui.quit except [view.quit, view.quit_dialog, view.save, view.keep_copy]
-claim never uses App.mark_saved except [view.save]
-claim never uses files except [files.read, view.save, show_file.save_rescue_copy]
+claim never uses ui.quit except [saving.quit, view.quit_dialog, saving.save, saving.keep_copy]
+claim never uses App.mark_saved except [saving.save]
+claim never uses files except [files.read, saving.save, show_file.save_rescue_copy]
 
 // Edits the lighting cues in FILE, which starts as a blank show if it doesn't exist. With no FILE,
 // it opens a sample show, which is saved as sample-show.json.

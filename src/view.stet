@@ -1,12 +1,11 @@
 // What the screen shows, and what each key does.
-import io
-import unicode
 import extra/term_ui as ui
 import extra/tui { Run, Style }
-import ./app { AfterSave, App, FailedSave, Field, SaveProblem }
-import ./drawing { muted, strong }
+import ./app { App, FailedSave, Field }
+import ./drawing { muted, strong, tail_of }
 import ./playback { Milliseconds, Playback }
 import ./preview
+import ./saving
 import ./sheet
 import ./show_file
 
@@ -107,9 +106,9 @@ fn browsing_keys(edit app: App, path: Path) {
   if is_typed('u') { app.undo() }
   if is_typed('U') { app.redo() }
   if is_typed('?') { app.mode = :reading_help }
-  if is_typed('s') { save(edit app, path, :keep_editing) }
+  if is_typed('s') { saving.save(edit app, path, :keep_editing) }
   if is_typed('p') { app.preview_from(app.cursor.row) }
-  if is_typed('q') { quit(edit app) }
+  if is_typed('q') { saving.quit(edit app) }
 }
 
 fn level_keys(edit app: App, typed: Str) {
@@ -186,89 +185,7 @@ fn preview_keys(edit app: App, next: Size, now: Milliseconds) {
   if is_typed('g') { app.preview_from(0) }
   if pressed_move(app) is some((_, channels)) { app.first_bar = max(app.first_bar + channels, 0) }
   if is_typed('p') or ui.is_pressed(:escape) { app.mode = :browsing }
-  if is_typed('q') { quit(edit app) }
-}
-
-fn quit(edit app: App) {
-  claim (ui.quit called) == (app.show == app.baseline and not app.is_file_in_doubt)
-
-  if app.has_unsaved_changes() { app.mode = :confirming_quit } else { ui.quit() }
-}
-
-fn save(edit app: App, path: Path, after_save: AfterSave, overwrites: Bool = false) {
-  claim app.show == old app.show
-  claim if not overwrites { show_file.overwrite never called }
-
-  // The show counts as saved only once it has been written to its own file.
-  claim (app.baseline == old app.baseline
-      and (app.is_file_in_doubt or not old app.is_file_in_doubt))
-    or any show_file.save(to, show, _) returned _ {
-      identical(to, path) and show == app.baseline.value
-    }
-    or any show_file.overwrite(to, show) returned _ {
-      identical(to, path) and show == app.baseline.value
-    }
-
-  // Any save that doesn't go through leaves a mark, which no edit or undo can clear.
-  claim app.is_file_in_doubt or show_file.save returned _ or show_file.overwrite returned _
-
-  // It quits just when it was asked to and the show has been written. A question passes that on.
-  claim (ui.quit called)
-    == (after_save is :quit and (show_file.save returned _ or show_file.overwrite returned _))
-  claim not ui.quit called or not app.has_unsaved_changes()
-  claim if app.mode is :offering_copy(failure) { failure.after_save == after_save }
-
-  // A save that doesn't go through is never a dead end. Overwriting is offered only if something
-  // else has changed the file.
-  claim (app.mode is :offering_copy(_)) == (show_file.save failed _ or show_file.overwrite failed _)
-  claim (app.mode is :offering_copy(FailedSave { problem: :changed_elsewhere, .. }))
-    == (show_file.save failed show_file.ChangedElsewhere(_))
-
-  app.mode = :browsing
-  {
-    if overwrites {
-      show_file.overwrite(path, app.show.value)
-    } else {
-      show_file.save(path, app.show.value, app.baseline.value)
-    }
-
-    app.mark_saved()
-    if after_save is :quit { ui.quit() }
-  } catch e {
-    app.doubt_file()
-    problem: SaveProblem = match e {
-      show_file.ChangedElsewhere(_) => :changed_elsewhere
-      io.Error(refusal) => :refused("{refusal}")
-    }
-
-    app.mode = :offering_copy(FailedSave { after_save, problem })
-  }
-}
-
-fn keep_copy(edit app: App, failure: FailedSave) {
-  // A copy doesn't count as a save.
-  claim app.show == old app.show and app.baseline == old app.baseline
-  claim app.is_file_in_doubt == old app.is_file_in_doubt
-
-  // It quits just when it was asked to and a copy has been written, and main is told where that is.
-  claim (ui.quit called) == (failure.after_save is :quit and show_file.save_rescue_copy returned _)
-  claim not ui.quit called or any show_file.save_rescue_copy(show) returned copy_path {
-    show == app.show.value and identical(app.parting_copy, some(copy_path))
-  }
-
-  copy_path = show_file.save_rescue_copy(app.show.value) catch e {
-    app.mode = :offering_copy(FailedSave { ..failure, copy_reason: "{e}" })
-    return
-  }
-
-  app.mode = :browsing
-  match failure.after_save {
-    :keep_editing => app.notice = :info("A copy is in {tail_of(copy_path.display())}")
-    :quit => {
-      app.parting_copy = copy_path
-      ui.quit()
-    }
-  }
+  if is_typed('q') { saving.quit(edit app) }
 }
 
 fn help_dialog(edit app: App) {
@@ -288,7 +205,7 @@ fn quit_dialog(edit app: App, path: Path) {
 
   ui.dialog("quit", "Save your changes?", () => {
     hints([("y", "save and quit"), ("n", "discard them"), ("Esc", "go back")])
-    if is_typed('y') { save(edit app, path, :quit) }
+    if is_typed('y') { saving.save(edit app, path, :quit) }
     if is_typed('n') { ui.quit() }
     if ui.is_pressed(:escape) { app.mode = :browsing }
   })
@@ -315,18 +232,13 @@ fn copy_dialog(edit app: App, path: Path, failure: FailedSave) {
     if can_overwrite { answers.insert(0, ("o", "overwrite it")) }
     hints(answers)
     if can_overwrite and is_typed('o') {
-      save(edit app, path, failure.after_save, overwrites: true)
+      saving.save(edit app, path, failure.after_save, overwrites: true)
     }
 
-    if is_typed('c') { keep_copy(edit app, failure) }
+    if is_typed('c') { saving.keep_copy(edit app, failure) }
     if ui.is_pressed(:escape) { app.mode = :browsing }
   })
 }
-
-// Shortens a text that has a path in it from the left, since what matters comes last: the reason
-// for a failure, or a copy's name. What's left fits in one line at 80 columns, beside a short
-// caption.
-fn tail_of(text: Str) -> Text { unicode.truncate_start(text, 64) }
 
 fn is_typed(letter: Char) -> Bool { ui.is_pressed(:char(letter)) }
 

@@ -46,9 +46,3 @@ test "every screen can be drawn at any size" (columns: u8, rows: u8) {
     _ = editor.press(keys)
   }
 }
-
-test "no reason for a failed save is too long to be shown whole" {
-  reason = each(system.FsError.all)
-  message = "{io.Error { path: "long/".repeat(30) + "show.json", reason }}"
-  expect tail_of(message).ends_with(message.cut_text("show.json").1 else panic("it has the path"))
-}

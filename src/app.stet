@@ -39,7 +39,8 @@ pub type Mode =
   | previewing(Playback)
   | reading_help
   | confirming_quit
-  | offering_copy(FailedSave)
+  // The user is asked whether to keep a copy, or to overwrite a file that something else changed.
+  | resolving_failed_save(FailedSave)
 
 spec fn Cursor.is_in(self, show: Show) -> Bool {
   @row < show.cues.size and @channel < show.channels.size

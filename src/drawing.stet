@@ -5,6 +5,7 @@ import extra/tui { Frame, Style }
 pub const plain = Style {}
 pub const strong = Style { bold: true }
 pub const muted = Style { dim: true }
+pub const problem_style = Style { color: :red, bold: true }
 
 // A tab becomes a space, because its own width would depend on where the text is put.
 pub fn shortened(text: Str, width: Size) -> Text { tui.truncate(text.replace("\t", " "), width) }

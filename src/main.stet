@@ -12,6 +12,7 @@ import unix { SignalKind }
 import extra/term_ui as ui
 import ./alt_keys { AltKeys }
 import ./app { App }
+import ./questions
 import ./saving
 import ./show_file
 import ./slow_terminal { Backlog, Buffers, HeldOutput, PatientScreen }
@@ -19,7 +20,7 @@ import ./templates
 import ./view
 
 // The claims on these functions keep changes from being lost, so no other code may do their jobs.
-claim never uses ui.quit except [saving.quit, view.quit_dialog, saving.save, saving.keep_copy]
+claim never uses ui.quit except [saving.quit, questions.quit_dialog, saving.save, saving.keep_copy]
 claim never uses App.mark_saved except [saving.save]
 claim never uses files except [files.read, saving.save, show_file.save_rescue_copy]
 

@@ -35,12 +35,13 @@ pub fn save(edit app: App, path: Path, after_save: AfterSave, overwrites: Bool =
   claim (ui.quit called)
     == (after_save is :quit and (show_file.save returned _ or show_file.overwrite returned _))
   claim not ui.quit called or not app.has_unsaved_changes()
-  claim if app.mode is :offering_copy(failure) { failure.after_save == after_save }
+  claim if app.mode is :resolving_failed_save(failure) { failure.after_save == after_save }
 
   // A save that doesn't go through is never a dead end. Overwriting is offered only if something
   // else has changed the file.
-  claim (app.mode is :offering_copy(_)) == (show_file.save failed _ or show_file.overwrite failed _)
-  claim (app.mode is :offering_copy(FailedSave { problem: :changed_elsewhere, .. }))
+  claim (app.mode is :resolving_failed_save(_))
+    == (show_file.save failed _ or show_file.overwrite failed _)
+  claim (app.mode is :resolving_failed_save(FailedSave { problem: :changed_elsewhere, .. }))
     == (show_file.save failed show_file.ChangedElsewhere(_))
 
   app.mode = :browsing
@@ -60,7 +61,7 @@ pub fn save(edit app: App, path: Path, after_save: AfterSave, overwrites: Bool =
       io.Error(refusal) => :refused("{refusal}")
     }
 
-    app.mode = :offering_copy(FailedSave { after_save, problem })
+    app.mode = :resolving_failed_save(FailedSave { after_save, problem })
   }
 }
 
@@ -77,7 +78,7 @@ pub fn keep_copy(edit app: App, failure: FailedSave) {
   }
 
   copy_path = show_file.save_rescue_copy(app.show.value) catch e {
-    app.mode = :offering_copy(FailedSave { ..failure, copy_reason: "{e}" })
+    app.mode = :resolving_failed_save(FailedSave { ..failure, copy_reason: "{e}" })
     return
   }
 

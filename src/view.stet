@@ -1,18 +1,19 @@
 // What the screen shows, and what each key does.
 import extra/term_ui as ui
-import extra/tui { Run, Style }
+import extra/tui { Style }
 import ./app { App, FailedSave, Field }
-import ./drawing { muted, strong, tail_of }
+import ./drawing { problem_style, strong }
 import ./playback { Milliseconds, Playback }
 import ./preview
+import ./questions
 import ./saving
 import ./sheet
+import ./widgets { hints, is_typed }
 import ./show_file
 
 const page_rows = 10
 const nudge = 5
 const frame_time = 33ms
-const problem_style = Style { color: :red, bold: true }
 
 const help = """
   arrows, h j k l  Move. PgUp, PgDn, Home, End, g and G jump
@@ -37,7 +38,7 @@ const help = """
 pub fn screen(edit app: App, path: Path) {
   // A save that doesn't check the file first needs the answer o.
   claim before show_file.overwrite(_, _) {
-    old app.mode is :offering_copy(FailedSave { problem: :changed_elsewhere, .. })
+    old app.mode is :resolving_failed_save(FailedSave { problem: :changed_elsewhere, .. })
       and is_typed('o') returned true
   }
 
@@ -69,8 +70,8 @@ pub fn screen(edit app: App, path: Path) {
     :entering(field) => prompt(edit app, field)
     :previewing(playback) => preview_keys(edit app, playback.next, now)
     :reading_help => help_dialog(edit app)
-    :confirming_quit => quit_dialog(edit app, path)
-    :offering_copy(failure) => copy_dialog(edit app, path, failure)
+    :confirming_quit => questions.quit_dialog(edit app, path)
+    :resolving_failed_save(failure) => questions.failed_save_dialog(edit app, path, failure)
   }
 }
 
@@ -199,49 +200,6 @@ fn help_dialog(edit app: App) {
   })
 }
 
-fn quit_dialog(edit app: App, path: Path) {
-  // Unsaved changes are dropped only if the answer is n.
-  claim not ui.quit called or not app.has_unsaved_changes() or is_typed('n') returned true
-
-  ui.dialog("quit", "Save your changes?", () => {
-    hints([("y", "save and quit"), ("n", "discard them"), ("Esc", "go back")])
-    if is_typed('y') { saving.save(edit app, path, :quit) }
-    if is_typed('n') { ui.quit() }
-    if ui.is_pressed(:escape) { app.mode = :browsing }
-  })
-}
-
-fn copy_dialog(edit app: App, path: Path, failure: FailedSave) {
-  can_overwrite = failure.problem is :changed_elsewhere
-  title = if can_overwrite { "Something else has changed the file" } else { "Not saved" }
-  ui.dialog("copy", title, width: :fixed(72), gap: 1, () => {
-    ui.column(padding: (1, 0), () => {
-      match failure.problem {
-        :changed_elsewhere => ui.label("A copy leaves that file as it is.")
-        :refused(reason) => ui.text(tail_of(reason), problem_style)
-      }
-
-      if failure.copy_reason is some(reason) {
-        ui.label(if can_overwrite { "The copy failed:" } else { "The copy failed too:" })
-        ui.text(tail_of(reason), problem_style)
-      }
-    })
-
-    action = if failure.after_save is :quit { "keep a copy and quit" } else { "keep a copy" }
-    var answers: List<(Str, Str)> = [("c", action), ("Esc", "go back")]
-    if can_overwrite { answers.insert(0, ("o", "overwrite it")) }
-    hints(answers)
-    if can_overwrite and is_typed('o') {
-      saving.save(edit app, path, failure.after_save, overwrites: true)
-    }
-
-    if is_typed('c') { saving.keep_copy(edit app, failure) }
-    if ui.is_pressed(:escape) { app.mode = :browsing }
-  })
-}
-
-fn is_typed(letter: Char) -> Bool { ui.is_pressed(:char(letter)) }
-
 // A decimal point or comma counts too, so that .5 is refused, and not taken as 5.
 fn pressed_digit() -> Char? {
   for digit in "0123456789.,".chars {
@@ -275,17 +233,6 @@ fn title_line(app: App, path: Path) {
       :cue_only => ui.label(" THIS CUE ONLY ", style: Style { color: :magenta, reverse: true })
     }
   })
-}
-
-// Draws a line of keys, and what each one does.
-fn hints(keys: [(Str, Str)]) {
-  var runs = List<Run>()
-  for (key, action) in keys {
-    runs.push(Run { text: " {key}", style: strong })
-    runs.push(Run { text: " {action} ", style: muted })
-  }
-
-  ui.styled_text(runs, wraps: false)
 }
 
 fn status_line(app: App) {

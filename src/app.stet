@@ -1,5 +1,7 @@
-// The state of the editor, and what the user can do to it. It knows nothing about keys, the screen
-// or the disk.
+// The state of the editor, and what the user can do to it.
+//
+// App has all that lasts from one key to the next, including how far the screens are scrolled and
+// what's known about the file. But nothing here reads a key, draws or touches the disk.
 import ./history { History }
 import ./playback { Milliseconds, Playback }
 import ./show { Level, Reach, Show }
@@ -10,14 +12,14 @@ pub data Cursor { row: Size = 0, channel: Size = 0 }
 // A message about the last key, which stays until the next one.
 pub type Notice = info(Text) | problem(Text)
 
-pub type Field = time(Part) | label | channel_name | cue_to_restore
+// A value of the cue or channel at the cursor, which is edited in a prompt.
+pub type Field = time(Part) | label | channel_name
 
 pub fn Field.prompt(self) -> Str {
   match self {
     :time(part) => part.prompt
     :label => "Cue label:"
     :channel_name => "Channel name:"
-    :cue_to_restore => "Restore cue:"
   }
 }
 
@@ -35,7 +37,9 @@ pub type Mode =
   // A level is being typed. There's one character for each key, digit or not.
   | entering_level(typed: Text)
   // A new value is being typed into `draft`.
-  | entering(Field)
+  | entering_field(Field)
+  // A cue's number is being typed into `draft`.
+  | entering_cue_to_restore
   | previewing(Playback)
   | reading_help
   | confirming_quit
@@ -84,7 +88,7 @@ pub type App {
   }
 
   // Whatever changes the show is one step for undo, and nothing else is.
-  claim every method except [undo, redo, restore] {
+  claim every method except [undo, redo, return_to] {
     if @show == old @show {
       @history == old @history
     } else {
@@ -131,7 +135,7 @@ pub fn App.undo(edit self) {
       and @history.undone.value == (old @history).undone.value + [(old self).version()]
   }
 
-  @restore(@history.undo(@version()), "There's nothing to undo.")
+  @return_to(@history.undo(@version()), "There's nothing to undo.")
 }
 
 pub fn App.redo(edit self) {
@@ -141,10 +145,10 @@ pub fn App.redo(edit self) {
       and @history.earlier.value == (old @history).earlier.value + [(old self).version()]
   }
 
-  @restore(@history.redo(@version()), "There's nothing to redo.")
+  @return_to(@history.redo(@version()), "There's nothing to redo.")
 }
 
-fn App.restore(edit self, found: Version?, message_if_none: Str) {
+fn App.return_to(edit self, found: Version?, message_if_none: Str) {
   match found {
     some(version) => (@show, @cursor) = (version.show, version.cursor)
     none => @notice = :problem(message_if_none)
@@ -202,62 +206,72 @@ pub fn App.value_of(self, field: Field) -> Text {
     :time(part) => @show.cues[@cursor.row].timing.text_of(part)
     :label => @show.cues[@cursor.row].label
     :channel_name => @show.channels[@cursor.channel]
-    :cue_to_restore => ""
   }
 }
 
 // A time is typed afresh, while a name is edited.
-pub fn App.begin_entry(edit self, field: Field) {
+pub fn App.begin_field(edit self, field: Field) {
   @draft = if field is :time(_) { "" } else { @value_of(field) }
-  @mode = :entering(field)
+  @mode = :entering_field(field)
 }
 
-pub fn App.finish_entry(edit self, field: Field) {
-  claim if field is not :cue_to_restore { @show.looks_like(old @show.value) }
+// Gives the field the value that was typed. If that's refused, the typing goes on.
+pub fn App.finish_field(edit self, field: Field) {
+  claim @show.looks_like(old @show.value)
 
   // A time touches only the cue under the cursor, whatever the cue-only switch says.
   claim if field is :time(_) { @show.differs_only_in(old @cursor.row, old @show.value) }
 
-  // A cue that's named is restored below the cursor, whatever that switch says. Any other answer
-  // changes nothing.
-  claim if field is :cue_to_restore {
-    match (old @show).cues.find_where(cue => cue.number == (old @draft).trim()) {
-      some(source) => @cursor == Cursor { ..old @cursor, row: old @cursor.row + 1 }
-        and @show.has_restore(@cursor.row, source, old @show.value)
-      none => @show == old @show and @cursor == old @cursor
-    }
-  }
-
   cursor = @cursor
   typed: Text = @draft.trim()
   match field {
-    :time(part) => if not typed.is_empty() {
-      changed = @show.cues[cursor.row].timing.with_typed(part, typed) else {
-        @notice = :problem(part.hint)
-        return
-      }
-
-      @change(show => show.set_timing(cursor.row, changed))
-    }
+    :time(part) => if not @accept_time(part, typed) { return }
     :label => @change(show => show.set_label(cursor.row, typed))
     :channel_name => @change(show => show.rename_channel(cursor.channel, typed))
-    :cue_to_restore => if not typed.is_empty() {
-      source = @show.cues.find_where(cue => cue.number == typed) else {
-        @notice = :problem("There's no such cue.")
-        return
-      }
-
-      @insert_restore(source)
-    }
   }
 
   @mode = :browsing
 }
 
-// Inserts a blank cue at this row, and moves to it.
-pub fn App.insert_cue(edit self, row: Size) {
-  @change(show => show.insert_cue(row))
-  @cursor.row = row
+// Returns false, and says why, if the answer isn't valid. An empty one changes nothing.
+fn App.accept_time(edit self, part: Part, typed: Str) -> Bool {
+  if typed.is_empty() { return true }
+  row = @cursor.row
+  changed = @show.cues[row].timing.with_typed(part, typed) else {
+    @notice = :problem(part.hint)
+    return false
+  }
+
+  @change(show => show.set_timing(row, changed))
+  true
+}
+
+pub fn App.begin_restore(edit self) {
+  @draft = ""
+  @mode = :entering_cue_to_restore
+}
+
+// Restores the look of the cue whose number was typed. If there's no such cue, the typing goes on.
+pub fn App.finish_restore(edit self) {
+  // A cue that's named is restored below the cursor, whatever the cue-only switch says. Any other
+  // answer changes nothing.
+  claim match (old @show).cues.find_where(cue => cue.number == (old @draft).trim()) {
+    some(source) => @cursor == Cursor { ..old @cursor, row: old @cursor.row + 1 }
+      and @show.has_restore(@cursor.row, source, old @show.value)
+    none => @show == old @show and @cursor == old @cursor
+  }
+
+  typed: Text = @draft.trim()
+  if not typed.is_empty() {
+    source = @show.cues.find_where(cue => cue.number == typed) else {
+      @notice = :problem("There's no such cue.")
+      return
+    }
+
+    @insert_restore(source)
+  }
+
+  @mode = :browsing
 }
 
 // Adds a cue below the cursor, with the look of the cue in this row, and moves to it.
@@ -269,6 +283,12 @@ fn App.insert_restore(edit self, source: Size) {
   if next is some(cue) and cue != @show.cues[row + 1] {
     @notice = :info("Cue {cue.number} now puts back the levels that it used to carry.")
   }
+}
+
+// Inserts a blank cue at this row, and moves to it.
+pub fn App.insert_cue(edit self, row: Size) {
+  @change(show => show.insert_cue(row))
+  @cursor.row = row
 }
 
 pub fn App.delete_cue(edit self) {

@@ -47,14 +47,14 @@ pub fn on_sheet(edit app: App, path: Path) {
   if is_typed('+') or is_typed('=') { app.nudge_level(nudge) }
   if is_typed('-') { app.nudge_level(-nudge) }
   if is_typed('c') { app.toggle_reach() }
-  if is_typed('t') { app.begin_entry(:time(:fade)) }
-  if is_typed('w') { app.begin_entry(:time(:wait)) }
-  if is_typed('F') { app.begin_entry(:time(:follow)) }
-  if is_typed('n') { app.begin_entry(:label) }
-  if is_typed('N') { app.begin_entry(:channel_name) }
+  if is_typed('t') { app.begin_field(:time(:fade)) }
+  if is_typed('w') { app.begin_field(:time(:wait)) }
+  if is_typed('F') { app.begin_field(:time(:follow)) }
+  if is_typed('n') { app.begin_field(:label) }
+  if is_typed('N') { app.begin_field(:channel_name) }
   if is_typed('i') { app.insert_cue(app.cursor.row + 1) }
   if is_typed('I') { app.insert_cue(app.cursor.row) }
-  if is_typed('r') { app.begin_entry(:cue_to_restore) }
+  if is_typed('r') { app.begin_restore() }
   if is_typed('d') { app.delete_cue() }
   if is_typed('a') { app.add_channel() }
   if is_typed('u') { app.undo() }
@@ -103,16 +103,27 @@ fn printable(letter: Char) -> Text {
   if letter.is_unsafe_to_print() or tui.display_width("{letter}") == 0 { "?" } else { "{letter}" }
 }
 
-pub fn prompt(edit app: App, field: Field) {
+pub fn field_prompt(edit app: App, field: Field) {
+  placeholder: Text = if field is :time(_) { app.value_of(field) } else { "" }
+  if prompt(edit app, field.prompt(), placeholder) { app.finish_field(field) }
+}
+
+pub fn restore_prompt(edit app: App) {
+  if prompt(edit app, "Restore cue:") { app.finish_restore() }
+}
+
+// Lets the user edit the draft, and returns true at Enter.
+fn prompt(edit app: App, question: Str, placeholder: Str = "") -> Bool {
+  var is_entered = false
   ui.row(gap: 1, padding: (1, 0), () => {
-    ui.label(field.prompt(), style: strong)
-    placeholder: Text = if field is :time(_) { app.value_of(field) } else { "" }
+    ui.label(question, style: strong)
     ui.autofocus("draft")
-    if ui.text_input("draft", edit app.draft, placeholder) { app.finish_entry(field) }
+    is_entered = ui.text_input("draft", edit app.draft, placeholder)
   })
 
   hints([("Enter", "set"), ("Ctrl-U", "clear"), ("Esc", "cancel")])
   if ui.is_pressed(:escape) { app.mode = :browsing }
+  is_entered
 }
 
 pub fn in_preview(edit app: App, next: Size, now: Milliseconds) {

@@ -24,7 +24,7 @@ pub fn screen(edit app: App, path: Path) {
   // A key with Alt does nothing, unless something is being typed. Any other key dismisses a notice,
   // and then goes on to its own handler.
   ui.intercept_keys(event => {
-    is_typing = app.mode is :entering(_) | :entering_level(_)
+    is_typing = app.mode is :entering_level(_) | :entering_field(_) | :entering_cue_to_restore
     if event is :key(_, mods) and mods.has_alt and not is_typing { return true }
     app.notice = none
     false
@@ -46,7 +46,8 @@ pub fn screen(edit app: App, path: Path) {
   match app.mode {
     :browsing => keys.on_sheet(edit app, path)
     :entering_level(typed) => keys.in_level(edit app, typed)
-    :entering(field) => keys.prompt(edit app, field)
+    :entering_field(field) => keys.field_prompt(edit app, field)
+    :entering_cue_to_restore => keys.restore_prompt(edit app)
     :previewing(playback) => keys.in_preview(edit app, playback.next, now)
     :reading_help => keys.help_dialog(edit app)
     :confirming_quit => questions.quit_dialog(edit app, path)

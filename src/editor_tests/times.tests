@@ -35,7 +35,7 @@ test "t takes an up time and a down time, and one time sets both" {
 test "t refuses an answer unless each part is a time" {
   var editor = after("jjjjt" + each("5/", "/5", "1/2/3", "1:5", "1:60", "1440:01", "/", "5/86401"))
   expect editor.press("\r").contains("A fade time is")
-  expect editor.app.mode is :entering(_) and editor.app.show.value == templates.sample()
+  expect editor.app.mode is :entering_field(_) and editor.app.show.value == templates.sample()
 }
 
 test "w sets a wait, and 0 is no wait" {
@@ -52,7 +52,7 @@ test "what isn't a wait or a follow is refused" {
   (key, hint) = each(("w", "A wait is"), ("F", "A follow is"))
   var editor = after("jjjj" + key + each("2/3", "-1", "1:5", "86401", "of"))
   expect editor.press("\r").contains(hint)
-  expect editor.app.mode is :entering(_) and editor.app.show.value == templates.sample()
+  expect editor.app.mode is :entering_field(_) and editor.app.show.value == templates.sample()
   expect screen_after("woff\r").contains("A wait is")
 }
 

@@ -34,17 +34,19 @@ pub data FailedSave { after_save: AfterSave, problem: SaveProblem, copy_reason: 
 
 pub type Mode =
   | browsing
-  // A level is being typed. There's one character for each key, digit or not.
-  | entering_level(typed: Text)
-  // A new value is being typed into `draft`.
+  | entering_level
   | entering_field(Field)
-  // A cue's number is being typed into `draft`.
   | entering_cue_to_restore
   | previewing(Playback)
   | reading_help
   | confirming_quit
   // The user is asked whether to keep a copy, or to overwrite a file that something else changed.
   | resolving_failed_save(FailedSave)
+
+// Whether keys are going into the App's `draft`.
+pub fn Mode.is_typing(self) -> Bool {
+  self is :entering_level | :entering_field(_) | :entering_cue_to_restore
+}
 
 spec fn Cursor.is_in(self, show: Show) -> Bool {
   @row < show.cues.size and @channel < show.channels.size
@@ -70,6 +72,7 @@ pub type App {
   pub first_bar: Size = 0,
   pub readonly reach: Reach = :carry_forward,
   pub mode: Mode = :browsing,
+  // What's being typed, in a cell or a prompt. A level has a character for each key, digit or not.
   pub draft: Text = "",
   pub notice: Notice? = none,
   // Where the changes are, if the user quit by keeping a copy.
@@ -187,9 +190,20 @@ pub fn App.nudge_level(edit self, amount: Int) {
   @set_level((@show.level(@cursor.row, @cursor.channel) + amount).clamp(0, 100))
 }
 
+pub fn App.begin_level(edit self, first_key: Char) {
+  @draft = "{first_key}"
+  @mode = :entering_level
+}
+
+// Takes back the level's latest key. If that was its only one, the typing is over.
+pub fn App.rub_out_key(edit self) {
+  _ = @draft.pop()
+  if @draft.is_empty() { @mode = :browsing }
+}
+
 // Sets the level that was typed. If that isn't a level, it returns false, and the typing goes on.
-pub fn App.enter_level(edit self, typed: Str) -> Bool {
-  level = parse_level(typed) else {
+pub fn App.finish_level(edit self) -> Bool {
+  level = parse_level(@draft) else {
     @notice = :problem("A level is a whole number from 0 to 100.")
     return false
   }

@@ -40,7 +40,7 @@ pub fn on_sheet(edit app: App, path: Path) {
     ("q", "quit"),
   ])
   if pressed_move(app) is some((rows, channels)) { app.move_by(rows, channels) }
-  if pressed_digit() is some(digit) { app.mode = :entering_level("{digit}") }
+  if pressed_start_of_level() is some(key) { app.begin_level(key) }
   if is_typed('f') { app.set_level(100) }
   if is_typed('z') { app.set_level(0) }
   if is_typed('x') or ui.is_pressed(:delete) { app.set_level(none) }
@@ -65,26 +65,21 @@ pub fn on_sheet(edit app: App, path: Path) {
   if is_typed('q') { saving.quit(edit app) }
 }
 
-pub fn in_level(edit app: App, typed: Str) {
+pub fn in_level(edit app: App) {
   hints([("Enter", "set"), ("arrows", "set and move"), ("c", "cue only"), ("Esc", "cancel")])
-  if pressed_digit() is some(digit) { app.mode = :entering_level("{typed}{digit}") }
-  if ui.is_pressed(:backspace) or ui.is_pressed(:char('h'), mods: :ctrl) {
-    var rest: Text = typed
-    _ = rest.pop()
-    app.mode = if rest.is_empty() { :browsing } else { :entering_level(rest) }
-  }
-
-  if ui.is_pressed(:enter) { _ = app.enter_level(typed) }
-  if pressed_move(app) is some((rows, channels)) and app.enter_level(typed) {
+  if ui.is_pressed(:backspace) or ui.is_pressed(:char('h'), mods: :ctrl) { app.rub_out_key() }
+  if ui.is_pressed(:enter) { _ = app.finish_level() }
+  if pressed_move(app) is some((rows, channels)) and app.finish_level() {
     app.move_by(rows, channels)
   }
 
   if is_typed('c') { app.toggle_reach() }
   if ui.is_pressed(:escape) { app.mode = :browsing }
 
-  // This comes last, so that it gets every other key. It passes them on, for Ctrl-C and Ctrl-Z.
+  // Every other key joins the level, digit or not, so this comes last. It passes them on, for
+  // Ctrl-C and Ctrl-Z.
   ui.on_event(event => {
-    app.mode = :entering_level(typed + shown_in_level(event))
+    app.draft += shown_in_level(event)
     false
   })
 }
@@ -154,10 +149,11 @@ pub fn help_dialog(edit app: App) {
   })
 }
 
-// A decimal point or comma counts too, so that .5 is refused, and not taken as 5.
-fn pressed_digit() -> Char? {
-  for digit in "0123456789.,".chars {
-    if is_typed(digit) { return digit }
+// Returns the key that was pressed, if it begins a level. A decimal point or comma does, so that .5
+// is refused, and not taken as 5.
+fn pressed_start_of_level() -> Char? {
+  for key in "0123456789.,".chars {
+    if is_typed(key) { return key }
   }
 
   none

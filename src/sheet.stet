@@ -143,8 +143,8 @@ fn draw_cue(edit frame: Frame, app: App, layout: Layout, row: Size, y: Size) {
     var style = if is_set { set_style } else { carried_style }
     if is_selected and channel == app.cursor.channel {
       style.reverse = true
-      if app.mode is :entering_level(typed) {
-        (text, style) = (unicode.truncate_start("{typed}_", layout.cell - 1), selected_style)
+      if app.mode is :entering_level {
+        (text, style) = (unicode.truncate_start("{app.draft}_", layout.cell - 1), selected_style)
       }
     }
 

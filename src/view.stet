@@ -24,8 +24,7 @@ pub fn screen(edit app: App, path: Path) {
   // A key with Alt does nothing, unless something is being typed. Any other key dismisses a notice,
   // and then goes on to its own handler.
   ui.intercept_keys(event => {
-    is_typing = app.mode is :entering_level(_) | :entering_field(_) | :entering_cue_to_restore
-    if event is :key(_, mods) and mods.has_alt and not is_typing { return true }
+    if event is :key(_, mods) and mods.has_alt and not app.mode.is_typing() { return true }
     app.notice = none
     false
   })
@@ -45,7 +44,7 @@ pub fn screen(edit app: App, path: Path) {
   status.status_line(app)
   match app.mode {
     :browsing => keys.on_sheet(edit app, path)
-    :entering_level(typed) => keys.in_level(edit app, typed)
+    :entering_level => keys.in_level(edit app)
     :entering_field(field) => keys.field_prompt(edit app, field)
     :entering_cue_to_restore => keys.restore_prompt(edit app)
     :previewing(playback) => keys.in_preview(edit app, playback.next, now)

@@ -1,12 +1,12 @@
 // Compares the sheet and the preview with a plain model, after each of many generated keys.
 import system { FakeDisk }
+import extra/tui
 import ../app { App }
 import ../show { Level, Show }
 import ../show_file
 import ../templates
 import ../test_helpers/editors { Editor, after }
 import ../test_helpers/model { Model, Preview, Sheet, Times, Version }
-import ../test_helpers/processes { press }
 import ../test_helpers/screens
 import ../test_helpers/terminals { clear_line }
 
@@ -246,11 +246,21 @@ fn expect_other_looks_kept(before: App, now: App) {
   }
 }
 
+// The session lists only shortcuts, and the keys that go on with a level aren't among those.
+fn Editor.useful_events(self) -> List<tui.Event> {
+  var events = @session.active_events()
+  if @app.mode is :entering_level {
+    for key in "0123456789.,".chars { events.push(:key(:char(key), :plain)) }
+  }
+
+  events
+}
+
 test "any keys keep the other looks, draw the show, and can be undone" (choices: List<u8>) {
   set_time_limit(300s)
   var editor = after(each("", "cjjj"))
   for choice in choices {
-    events = editor.session.active_events()
+    events = editor.useful_events()
     event = events[choice % events.size]
     before = copy editor.app
     editor.session.send_event(event)

@@ -2,7 +2,6 @@
 import system { FakeDisk }
 import ../show_file
 import ../test_helpers/editors { Editor, after }
-import ../test_helpers/processes { press }
 import ../test_helpers/terminals { end, escape }
 
 with Fs, Disk, FileInfo, FileControl = FakeDisk.new()

@@ -15,7 +15,9 @@ import ./app { App }
 import ./questions
 import ./saving
 import ./show_file
-import ./slow_terminal { Backlog, Buffers, HeldOutput, PatientScreen }
+import ./slow_terminal {
+  Backlog, BacklogState, HeldOutput, PatientScreen, Typeahead, TypeaheadState,
+}
 import ./templates
 import ./view
 
@@ -97,7 +99,9 @@ fn finish(app: App, ending: ui.Ending) -> Outcome {
 
 // Takes over the terminal, runs the view until it ends, and then puts the terminal back.
 fn run_on_screen(edit app: App, path: Path, edit outcome: Outcome) {
-  (_, received) = with Backlog = Buffers.new(), Stdout = HeldOutput {} {
+  (_, received) = with Backlog = BacklogState.new(),
+      Typeahead = TypeaheadState.new(),
+      Stdout = HeldOutput {} {
     terminal.full_screen(time_to_stop, screen => {
       ending = run_view(edit app, path, screen)
       outcome = finish(app, ending)

@@ -16,52 +16,43 @@ const time_to_settle = 100ms
 const max_read_ahead = 4096
 const ctrl_c = "\x03"
 
-pub type Buffers {
-  unsent: List<u8> = [],
-  // What was typed while a frame was being sent.
-  unread: List<u8> = [],
-  last_read_at: MonotonicTime? = none,
-  // The terminal has just taken the whole backlog, and the next flush can't be put off.
-  is_leaving_screen: Bool = false,
-}
+// The output that the terminal hasn't taken yet.
+pub shared port Backlog = BacklogState { add, take_all, may_flush, allow_flush, forbid_flush }
 
-pub shared port Backlog = Buffers {
-  add_unsent,
-  take_unsent,
-  add_unread,
-  has_unread,
-  take_unread,
-  note_read,
-  is_settling,
-  set_leaving_screen,
-}
+// A flush can block, so it does nothing unless it has been allowed.
+pub type BacklogState { unsent: List<u8> = [], is_flush_allowed: Bool = false }
 
-pub fn Buffers.new() -> Buffers { Buffers {} }
-pub fn Buffers.add_unsent(edit self, bytes: [u8]) { @unsent.extend(bytes) }
-pub fn Buffers.take_unsent(edit self) -> List<u8> { replace(edit @unsent, []) }
-pub fn Buffers.add_unread(edit self, bytes: [u8]) { @unread.extend(bytes) }
-pub fn Buffers.has_unread(self) -> Bool { not @unread.is_empty() }
+pub fn BacklogState.new() -> BacklogState { BacklogState {} }
+pub fn BacklogState.add(edit self, bytes: [u8]) { @unsent.extend(bytes) }
+pub fn BacklogState.take_all(edit self) -> List<u8> { replace(edit @unsent, []) }
+pub fn BacklogState.may_flush(self) -> Bool { @is_flush_allowed }
+pub fn BacklogState.allow_flush(edit self) { @is_flush_allowed = true }
+pub fn BacklogState.forbid_flush(edit self) { @is_flush_allowed = false }
 
-pub fn Buffers.take_unread(edit self, max_bytes: Size) -> List<u8> {
+// The keys that were typed while a frame was being sent, and when the view last got a key.
+pub shared port Typeahead = TypeaheadState { add, has_keys, take_keys, note_read, is_settling }
+
+pub type TypeaheadState { unread: List<u8> = [], last_read_at: MonotonicTime? = none }
+
+pub fn TypeaheadState.new() -> TypeaheadState { TypeaheadState {} }
+pub fn TypeaheadState.add(edit self, bytes: [u8]) { @unread.extend(bytes) }
+pub fn TypeaheadState.has_keys(self) -> Bool { not @unread.is_empty() }
+
+pub fn TypeaheadState.take_keys(edit self, max_bytes: Size) -> List<u8> {
   rest = @unread.split_off(min(max_bytes, @unread.size))
   replace(edit @unread, rest)
 }
 
-pub fn Buffers.note_read(edit self, now: MonotonicTime) { @last_read_at = now }
+pub fn TypeaheadState.note_read(edit self, now: MonotonicTime) { @last_read_at = now }
 
-pub fn Buffers.is_settling(self, now: MonotonicTime) -> Bool {
+pub fn TypeaheadState.is_settling(self, now: MonotonicTime) -> Bool {
   @last_read_at is some(then) and now - then < time_to_settle
-}
-
-// Returns what it was before.
-pub fn Buffers.set_leaving_screen(edit self, is_leaving: Bool) -> Bool {
-  replace(edit @is_leaving_screen, is_leaving)
 }
 
 // Sends the backlog, and returns false if the wait was ended first. A terminal that has closed will
 // never take it, so then it's dropped.
 fn send_backlog() -> Bool {
-  unsent = Backlog.take_unsent()
+  unsent = Backlog.take_all()
   if unsent.is_empty() { return true }
   sent = match Stdout.write_unbuffered(unsent, 0) {
     :done | :failed(_) | :malformed => return true
@@ -69,8 +60,8 @@ fn send_backlog() -> Bool {
     :canceled | :timed_out => 0
   }
 
-  added_meanwhile = Backlog.take_unsent()
-  Backlog.add_unsent(unsent[sent..] + added_meanwhile)
+  added_meanwhile = Backlog.take_all()
+  Backlog.add(unsent[sent..] + added_meanwhile)
   false
 }
 
@@ -84,8 +75,8 @@ fn read_ahead() -> List<u8>? {
 
 fn send_backlog_until_a_key() {
   _ = tasks.cancel_when(send_backlog, () => {
-    if tasks.sleep(time_to_draw) is not :woke or Backlog.has_unread() { return }
-    if read_ahead() is some(typed) { Backlog.add_unread(typed) }
+    if tasks.sleep(time_to_draw) is not :woke or Typeahead.has_keys() { return }
+    if read_ahead() is some(typed) { Typeahead.add(typed) }
   })
 }
 
@@ -93,7 +84,7 @@ fn send_backlog_until_a_key() {
 fn wait_for_ctrl_c() {
   if tasks.sleep(time_to_draw) is not :woke { return }
   while read_ahead() is some(typed) {
-    if typed.contains(ctrl_c) { return Backlog.add_unread(ctrl_c) }
+    if typed.contains(ctrl_c) { return Typeahead.add(ctrl_c) }
   }
 }
 
@@ -102,21 +93,23 @@ fn wait_for_ctrl_c() {
 // lets those bytes through and returns true.
 pub fn prepare_to_leave_screen() -> Bool {
   is_ready = send_backlog()
-  _ = Backlog.set_leaving_screen(is_ready)
+  if is_ready { Backlog.allow_flush() }
   is_ready
 }
 
-// Wraps Stdout, around `terminal.full_screen`.
+// Wraps Stdout around `terminal.full_screen`, so that what std/terminal writes joins the backlog
+// too.
 pub data HeldOutput {}
 
 pub HeldOutput is Stdout {
   forward write_unbuffered
 
-  fn write(self, data: [u8]) { Backlog.add_unsent(data) }
+  fn write(self, data: [u8]) { Backlog.add(data) }
 
   fn flush(self) -> Stdout.flush {
-    if not Backlog.set_leaving_screen(false) { return :done }
-    Stdout.write(Backlog.take_unsent())
+    if not Backlog.may_flush() { return :done }
+    Backlog.forbid_flush()
+    Stdout.write(Backlog.take_all())
     Stdout.flush()
   }
 }
@@ -129,8 +122,8 @@ pub PatientScreen is ScreenIo {
   forward size, palette, is_full_screen, hold, release, write, wait_for_resize
 
   fn draw(self, text: Str) -> ScreenIo.draw {
-    Backlog.add_unsent(text.bytes)
-    if Backlog.is_settling(Clock.monotonic()) {
+    Backlog.add(text.bytes)
+    if Typeahead.is_settling(Clock.monotonic()) {
       _ = tasks.limit_waits(time_to_draw, send_backlog)
     } else {
       send_backlog_until_a_key()
@@ -140,15 +133,15 @@ pub PatientScreen is ScreenIo {
   }
 
   fn read(self, max_bytes: Size) -> ScreenIo.read {
-    if not Backlog.has_unread() { send_backlog_until_a_key() }
-    input: ScreenIo.read = if Backlog.has_unread() {
-      :bytes(Backlog.take_unread(max_bytes))
+    if not Typeahead.has_keys() { send_backlog_until_a_key() }
+    input: ScreenIo.read = if Typeahead.has_keys() {
+      :bytes(Typeahead.take_keys(max_bytes))
     } else {
       ScreenIo.read(max_bytes)
     }
 
     match input {
-      :bytes(_) => Backlog.note_read(Clock.monotonic())
+      :bytes(_) => Typeahead.note_read(Clock.monotonic())
       :closed | :timed_out | :canceled | :malformed => {}
     }
 
@@ -158,7 +151,7 @@ pub PatientScreen is ScreenIo {
   fn suspend(self) -> ScreenIo.suspend {
     if not tasks.cancel_when(prepare_to_leave_screen, wait_for_ctrl_c) { return :unavailable }
     outcome = ScreenIo.suspend()
-    _ = Backlog.set_leaving_screen(false)
+    Backlog.forbid_flush()
     outcome
   }
 }

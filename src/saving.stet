@@ -71,7 +71,7 @@ pub fn keep_copy(edit app: App, failure: FailedSave) {
   claim app.show == old app.show and app.baseline == old app.baseline
   claim app.is_file_in_doubt == old app.is_file_in_doubt
 
-  // It quits just when it was asked to and a copy has been written, and main is told where that is.
+  // It quits just when it was asked to and a copy has been written, and records where that is.
   claim (ui.quit called) == (failure.after_save is :quit and show_file.save_rescue_copy returned _)
   claim not ui.quit called or any show_file.save_rescue_copy(show) returned copy_path {
     show == app.show.value and identical(app.parting_copy, some(copy_path))
@@ -91,3 +91,25 @@ pub fn keep_copy(edit app: App, failure: FailedSave) {
     }
   }
 }
+
+// Call this once the view has ended. It writes a rescue copy if one is needed, and returns what to
+// tell the user about their changes.
+pub fn account_for_changes(app: App, ending: ui.Ending) -> Text? {
+  match ending {
+    :quit => app.parting_copy.map(describe_copy)
+    :interrupted => rescue_changes(app)
+  }
+}
+
+// After Ctrl-C or a closed terminal, nobody has said whether the changes are wanted. So they're
+// kept, but not in the show's own file. Returns what to tell the user.
+pub fn rescue_changes(app: App) -> Text? {
+  if not app.has_unsaved_changes() { return none }
+  copy_path = show_file.save_rescue_copy(app.show.value) catch e {
+    return "couldn't keep your unsaved changes: {e}"
+  }
+
+  describe_copy(copy_path)
+}
+
+fn describe_copy(copy_path: Path) -> Text { "your unsaved changes are in {copy_path.display()}" }

@@ -2,6 +2,7 @@
 //
 // An ordinary write blocks everything, even the handling of a signal, until the terminal takes it.
 // So here it only joins a backlog, which is sent by a wait that a signal or a key can end.
+// session.stet says how these parts fit together.
 import screen_io { ScreenIo }
 import system { Stdout }
 import tasks

@@ -10,6 +10,7 @@ import tasks
 import unix { FakeStderr, FakeTerminal, Stderr }
 import ../app { App }
 import ../main
+import ../saving
 import ../show_file
 import ../templates
 import ../test_helpers/freezes { run_with_freeze }
@@ -141,7 +142,7 @@ test "whichever call to the disk fails, the changes are kept, and no earlier cop
   app.insert_cue(1)
 
   Fs.failing_calls = [each(0..40)]
-  words = main.rescue_changes(app) else panic("nothing was said")
+  words = saving.rescue_changes(app) else panic("nothing was said")
   Fs.failing_calls = []
 
   (_, some(reported)) = words.cut_text("changes are in ") else panic("they weren't kept")

@@ -1,7 +1,6 @@
 // A show's channels and cues, and the rules by which levels carry forward.
-import json { Json }
 import ./cue_number { CueNumber, precedes }
-import ./timing { CueTime, Timing }
+import ./timing { Timing }
 
 // A percentage of full brightness.
 pub type Level = Int where 0 <= it <= 100
@@ -33,6 +32,16 @@ pub fn Show.new(take channels: List<Text>) -> Show {
 
   first = blank_cue("1", channels.size)
   Show { channels, cues: [first] }
+}
+
+// Only this module can build a Show, so this is how show_file.stet makes one from what it has
+// checked.
+pub fn Show.from_cues(take channels: List<Text>, take cues: List<Frozen<Cue>>) -> Show {
+  proved require channels.size > 0 and cues.size > 0
+  proved require every cue in cues { cue.levels.size == channels.size }
+  proved require every row in 1..cues.size { precedes(cues[row - 1].number, cues[row].number) }
+
+  Show { channels, cues }
 }
 
 fn blank_cue(number: CueNumber, channel_count: Size) -> Frozen<Cue> {
@@ -310,71 +319,4 @@ pub fn Show.add_channel(edit self) {
 
   @channels.push("")
   for edit shared_cue in @cues { shared_cue.edit_value(cue => cue.levels.push(none)) }
-}
-
-// What a file holds. It may have been edited by hand, so it's checked before it becomes a Show.
-data SavedShow { channels: List<Text>, cues: List<SavedCue> }
-SavedShow is Json { is_saved = true }
-
-// `fade` is the up time, and the down time too unless there's a `down`. What a cue doesn't use is
-// left out of the file.
-data SavedCue {
-  number: CueNumber,
-  label: Text = "",
-  fade: CueTime = 3,
-  down: CueTime? = none,
-  wait: CueTime? = none,
-  follow: CueTime? = none,
-  levels: List<Level?>,
-}
-
-fn Cue.to_saved(self) -> SavedCue {
-  SavedCue {
-    number: @number,
-    label: @label,
-    fade: @timing.up,
-    down: if @timing.down == @timing.up { none } else { @timing.down },
-    wait: if @timing.wait == 0 { none } else { @timing.wait },
-    follow: @timing.follow,
-    levels: @levels,
-  }
-}
-
-fn SavedCue.to_cue(self) -> Cue {
-  timing = Timing { up: @fade, down: @down else @fade, wait: @wait else 0, follow: @follow }
-  Cue { number: @number, label: @label, timing, levels: @levels }
-}
-
-pub type Flaw = empty | wrong_level_count(CueNumber) | out_of_order(CueNumber)
-
-pub Flaw is Shown {
-  fn text(self) -> LogLine {
-    match self {
-      :empty => "a show needs a channel and a cue"
-      :wrong_level_count(number) => "cue {number} needs one level or null for each channel"
-      :out_of_order(number) => "cue {number} is out of order"
-    }
-  }
-}
-
-pub fn Show.to_json(self) -> Text {
-  json.encode(SavedShow { channels: @channels, cues: @cues.map(cue => cue.to_saved()) }) + "\n"
-}
-
-// An unknown field is refused, because the next save would drop it.
-pub fn Show.from_json(contents: [u8]) -> Show {
-  SavedShow { channels, cues } = json.decode_saved<SavedShow>(contents)
-  if channels.is_empty() or cues.is_empty() { fail Flaw.empty }
-  for row, cue in cues {
-    if cue.levels.size != channels.size { fail Flaw.wrong_level_count(cue.number) }
-    if row > 0 and not precedes(cues[row - 1].number, cue.number) {
-      fail Flaw.out_of_order(cue.number)
-    }
-  }
-
-  Show { channels, cues: cues.map(cue => Frozen.of(cue.to_cue())) }
-}
-
-pub proof fn a_saved_show_reads_back(show: Show) {
-  claim (Show.from_json(show.to_json()) == show) catch _ { false }
 }

@@ -2,6 +2,7 @@
 // the copy that they offer. These tests run the real main.
 import server/scenarios { HostProcess, main_host, read_file, write_file }
 import ../show { Show }
+import ../show_file
 import ../templates
 import ../test_helpers/model { Broken, Saving }
 import ../test_helpers/processes { files_on_disk, open, press, run_scene, show_in }
@@ -11,7 +12,7 @@ with scenarios
 
 // Sets Left to full in the sample's first cue, while something else relabels that cue in the file.
 fn editor_whose_file_has_changed() -> HostProcess {
-  sample = templates.sample().to_json()
+  sample = show_file.to_json(templates.sample())
   write_file("show.json", sample)
   editor = open("show.json")
   _ = press(editor, "lf")
@@ -175,7 +176,7 @@ test "a save that goes through clears the mark that a failed one left" {
 
 test "a show is unsaved once a save has found that something else changed its file" {
   run_scene(() => {
-    sample = templates.sample().to_json()
+    sample = show_file.to_json(templates.sample())
     write_file("a.json", sample)
     editor = open("a.json")
     write_file("a.json", sample.replace("Preset", "Other"))
@@ -212,7 +213,7 @@ fn show_at(level: Int) -> Text {
 }
 
 fn level_in(path: Str) -> Int? {
-  read_file(path).map(text => Show.from_json(text).level(0, 0))
+  read_file(path).map(text => show_file.from_json(text).level(0, 0))
 }
 
 fn copy_name(index: Int) -> Text { "unsaved-show-{index + 1}.json" }

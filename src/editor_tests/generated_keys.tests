@@ -150,7 +150,7 @@ fn Editor.take_step(edit self, edit model: Model, step: Step) {
 
 // Opens the small show with the cursor in this row, and returns a model of that too.
 fn small_editor(row: Size, is_cue_only: Bool, size: (Int, Int)) -> (Editor, Model) {
-  show = Show.from_json(small_show)
+  show = show_file.from_json(small_show)
   model = Model { now: Version { sheet: Sheet.of(show), row }, is_cue_only }
   var editor = Editor.new(show, size)
   _ = editor.press("j".repeat(row) + if is_cue_only { "c" } else { "" })
@@ -274,7 +274,7 @@ test "any keys keep the other looks, draw the show, and can be undone" (choices:
     if event is not :key(:char('u' | 'U'), _) { expect_other_looks_kept(before, editor.app) }
   }
 
-  expect Show.from_json(editor.app.show.to_json()) == editor.app.show.value
+  expect show_file.from_json(show_file.to_json(editor.app.show.value)) == editor.app.show.value
 
   // The keys may have quit the editor, and then it wouldn't read a u.
   for _ in choices { editor.app.undo() }

@@ -2,6 +2,7 @@
 import extra/tui { Style }
 import ../app { Cursor }
 import ../show { Show }
+import ../show_file
 import ../test_helpers/editors { Editor, after, screen_after, squeezed }
 import ../test_helpers/model { Sheet }
 import ../test_helpers/screens
@@ -98,7 +99,7 @@ test "no number is cut short unmarked, whatever the width and the names" (
 ) {
   set_time_limit(120s)
   number = each("1", "1." + "9".repeat(places))
-  var show = Show.from_json(
+  var show = show_file.from_json(
     `{"channels":["","",""],"cues":[{"number":"#","levels":[100,100,100]}]}`.replace("#", number)
   )
   name = words.0 + each("", "\t") + words.1

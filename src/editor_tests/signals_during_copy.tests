@@ -4,6 +4,7 @@ import server/scenarios {
   HostProcess, becomes_true, main_host, read_file, set_disk_fault, start_command,
 }
 import ../show { Show }
+import ../show_file
 import ../templates
 import ../test_helpers/processes { run_scene }
 import ../test_helpers/terminals { Stop }
@@ -21,7 +22,7 @@ fn editor_with_a_new_cue() -> HostProcess {
 fn expect_new_cue_in(path: Str) {
   var edited = templates.sample()
   edited.insert_cue(1)
-  expect read_file(path) is some(kept) and Show.from_json(kept) == edited
+  expect read_file(path) is some(kept) and show_file.from_json(kept) == edited
 }
 
 test "a second Ctrl-C doesn't stop the changes from being kept" {

@@ -2,6 +2,7 @@
 import server/scenarios { HostProcess, main_host, read_file, start_command }
 import ../main
 import ../show { Show }
+import ../show_file
 import ./terminals { replayed }
 
 // Runs the scene on a machine that has the editor installed. A setting is "NAME=value".
@@ -24,7 +25,7 @@ pub fn press(editor: HostProcess, keys: Str) -> Text {
 }
 
 pub fn show_in(path: Str) -> Show {
-  Show.from_json(read_file(path) else panic("there's no {path}"))
+  show_file.from_json(read_file(path) else panic("there's no {path}"))
 }
 
 pub fn files_on_disk() -> List<Text> { main_host().edit_disk(disk => disk.files.keys()) }

@@ -1,30 +1,52 @@
 # cuesheet
 
-A terminal editor for theater lighting cues. Levels carry forward until a later cue sets them, and a
-preview plays overlapping fades as moving bars.
+cuesheet is a terminal editor for a theater's lighting cues. Electricians use it to work out a
+show's lighting before they get time in the building.
+
+A show is a sheet, with cues down the side and channels across the top. A cue sets the levels of
+some channels, and each level carries forward until a later cue sets that channel. The preview plays
+the cues as moving bars, so you can see what happens when one is fired while another is still
+fading.
+
+## Write a first show
+
+Build the program, and give it the name of a new file. It starts a blank show, with 12 channels and
+one cue.
 
     stet build
-    tmp/main               # opens the sample show, which saves as sample-show.json
-    tmp/main hamlet.json   # opens that show, or starts a blank one
+    tmp/main hamlet.json
+
+Then type these keys. A capital letter is a different key from a small one.
+
+1. Name two channels, with `N` `Sun` Enter `l` `N` `Lamp` Enter. Press `h` to go back to Sun.
+2. Label the first cue with `n` `Afternoon` Enter, and press `f` to put Sun at full.
+3. Press `i` for a second cue, and label it with `n` `Sunset` Enter. Press `z` to take Sun to zero,
+   and make that last 20 seconds with `t` `20` Enter.
+4. Press `i` for a third cue, and label it with `n` `Evening` Enter. Press `l` to move to Lamp, and
+   type `80` Enter. The sheet now begins like this:
+
+       Cue Label              Fade │   Sun  Lamp
+       ────────────────────────────┼────────────
+       1   Afternoon            3s │   100     ·
+       2   Sunset              20s │     0     ·
+       3   Evening              3s │     ·    80
+
+5. Press `k` to go up to the sunset, and `p` to preview from there. Press Space, and the sun starts
+   to set. Press Space again a few seconds later. The lamp comes up while the sun goes on setting,
+   because the third cue leaves Sun blank.
+6. Press `p` to return to the sheet, `s` to save and `q` to quit. The same command opens the show
+   again.
 
 Levels that a cue sets are bold yellow, and carried ones are cyan. A `0` is a zero that the cue sets,
 and a `·` is a channel that was already dark.
 
-Three things to try in the sample:
+With no file, `tmp/main` opens a longer sample show, which saves as sample-show.json. Here are two
+things to try in it.
 - Move down to cue 5, the slow sunset, and press `p`. Press Space, and then again every few seconds.
   The lamp, the fire and the moon each take their channels while the sun goes on setting. A moving
   bar has its cue's color, and a dashed line where it's heading.
-- Back on the sheet, move to House in cue 4, press `c`, and type `40` and Enter. Cue 5 gets the `0`
-  that keeps the rest of the show as it was.
 - On cue 8, the lightning, press `F`, and type `0` and Enter. In the preview, one Space now gives
   both the flash and its fading away.
-
-Two things to know about a change for this cue only:
-- The last cue has no next cue to put things back, so a change there carries into a cue that's added
-  after it.
-- A level that the next cue was given stays there, even if you set the old level again by hand. That
-  cue then takes the channel over, which can cut a slow fade short. Undo, or `x` on that level,
-  takes it out.
 
 ## Keys
 
@@ -63,6 +85,22 @@ Alt, and the level is refused until you rub it out.
 A key with Alt is never a command, though in a prompt Alt-Backspace, Alt-B, Alt-D and Alt-F work on
 words. A terminal sends Alt as an Esc before the key, so an Esc that another key follows within a
 twentieth of a second may count as Alt.
+
+## Changing one cue only
+
+Press `c` to switch from carry forward to this cue only. The editor then gives the next cue what it
+needs to keep every later look as it was, when you set a level, make one blank or delete a cue. The
+switch stays there until you press `c` again.
+
+In the sample, move to House in cue 4, press `c`, and type `40` and Enter. Cue 5 gets the `0` that
+keeps the rest of the show as it was.
+
+There are two things to know about such a change.
+- The last cue has no next cue to put things back, so a change there carries into a cue that's added
+  after it.
+- A level that the next cue was given stays there, even if you set the old level again by hand. That
+  cue then takes the channel over, which can cut a slow fade short. Undo, or `x` on that level,
+  takes it out.
 
 ## Restoring a look
 
@@ -116,8 +154,8 @@ unsaved until a save goes through, whatever you undo. Quitting doesn't look at t
 
 ## What's proved
 
-Each rule holds for an action that finishes. The proofs don't rule out an internal error that stops
-one partway.
+`stet prove` checks these rules for every possible show, and not only for examples. Each holds for
+an action that finishes. The proofs don't rule out an internal error that stops one partway.
 
 **The show**
 - A channel's level in a cue is the last one set at or above that cue, zero included, or else 0.
@@ -185,31 +223,34 @@ and each waiting cue begins on time, is only tested.
 
 ## What's only tested
 
-- Which key does what, reading what's typed, which cue or channel gets a time or a name, and the
-  clock that the preview is given. Generated keys are compared with a plain model, in
-  [src/test_helpers/model.tests](src/test_helpers/model.tests), which also checks that no key edits the show in the preview.
-- That no key closes a prompt but Enter and Esc, and that Alt makes no key a command. Every key of
-  one byte, and the usual others, are tried with Alt on each screen, in
-  [src/editor_tests/alt_keys.tests](src/editor_tests/alt_keys.tests). Levels typed with generated keys are compared with the model, so
-  that no key is dropped.
-- That every follow fires and every waiting cue begins on time, and that the levels are the same
-  however late the screen is drawn or a key is read, even if several cues began in between.
-  Generated waits, follows and pauses are compared with that model.
-- The drawing. After each generated step, the sheet's times, levels, colors and cursor, or the
-  preview's bars, captions, list of cues and countdowns, are compared with that model. Generated
-  widths, names and times check that no number is cut short or left out without an ellipsis. The
-  status line and scrolling the preview have only examples.
-- Choosing a new cue's number, and telling which of two numbers comes first. The proof that the cues
-  stay in order relies on that.
-- Which answers lead to a quit, that Esc calls it off, the exit code, and what's said about a failed
-  save or a copy. Generated answers, outside changes and refused writes are compared with a model,
-  in [src/editor_tests/failed_saves.tests](src/editor_tests/failed_saves.tests). Long paths have only examples.
-- The disk: what a save writes, noticing that something else has changed the file, crashes, several
-  editors at once, links, and the rescue copy after Ctrl-C or a closed terminal, even if more
-  signals follow or a call to the disk fails.
-- That copy, and ending by the signal, if the terminal has frozen. That's tried on a fake one in
-  [src/editor_tests/starting_and_stopping.tests](src/editor_tests/starting_and_stopping.tests), and on a real one in
-  [test/frozen.stet](test/frozen.stet).
+`stet test --scripts` tries the rest on examples and on generated input, so it could miss a case.
+
+- Generated keys are compared with [a plain model](src/test_helpers/model.tests) of the editor. That
+  tests which key does what, how typed text is read, which cue or channel gets a time or a name, the
+  clock that the preview is given, and that no key edits the show in the preview.
+- Every key of one byte, and the usual others, are
+  [tried with Alt](src/editor_tests/alt_keys.tests) on each screen. That tests that no key closes a
+  prompt but Enter and Esc, and that Alt makes no key a command. Levels typed with generated keys
+  are compared with the model, to test that no key is dropped.
+- Generated waits, follows and pauses are compared with the model too. That tests that every follow
+  fires and every waiting cue begins on time, and that the levels are the same however late the
+  screen is drawn or a key is read, even if several cues began in between.
+- The drawing is read back after each generated step. The sheet's times, levels, colors and cursor,
+  or the preview's bars, captions, list of cues and countdowns, are compared with the model.
+  Generated widths, names and times check that no number is cut short or left out without an
+  ellipsis. The status line and scrolling the preview have only examples.
+- Choosing a new cue's number, and telling which of two numbers comes first, are only tested. The
+  proof that the cues stay in order relies on them.
+- Generated answers, outside changes and refused writes are
+  [compared with a model of saving](src/editor_tests/failed_saves.tests). That tests which answers
+  lead to a quit, that Esc calls it off, the exit code, and what's said about a failed save or a
+  copy. Long paths have only examples.
+- What happens on the disk is only tested. That covers what a save writes, noticing that something
+  else has changed the file, crashes, several editors at once, links, and the rescue copy after
+  Ctrl-C or a closed terminal, even if more signals follow or a call to the disk fails.
+- Keeping that copy and ending by the signal, if the terminal has frozen, are tried on
+  [a fake terminal](src/editor_tests/starting_and_stopping.tests) and on
+  [a real one](test/frozen.stet).
 
 The ranges of levels and times, and the spelling of cue numbers, are checked at run time as
 they're typed or read from a file.

@@ -11,8 +11,8 @@
 // 1. The view ends, because the user quit, pressed Ctrl-C or closed the terminal, or because a
 //    signal canceled it. On the full screen, Ctrl-C is a key and not a signal.
 // 2. `keep_work_and_drain_output` writes the rescue copy, if one is needed, while it sends the
-//    backlog. If the terminal doesn't take that in `time_for_terminal`, it goes on waiting, unless
-//    a signal stopped the view, and until one comes.
+//    backlog. After a signal, it gives up on the terminal once `time_for_terminal` has passed.
+//    Otherwise it then goes on waiting, until the terminal recovers or a signal comes.
 // 3. std/terminal puts the terminal back. One that's still frozen is left on the editor's screen.
 // 4. `report_outcome` says where the changes are, and has the program end by the signal, if any.
 import io
@@ -83,8 +83,8 @@ fn use_full_screen(edit app: App, path: Path, edit outcome: Outcome) {
 fn run_view(edit app: App, path: Path, screen: terminal.Screen) -> ui.Ending {
   options = ui.Options { uses_mouse: false }
   with ScreenIo = screen.io(), ScreenIo = PatientScreen {}, ScreenIo = AltKeys {} {
-    ui.run(edit app, options, (edit draft, edit provider) => with ui.View = edit provider {
-      view.screen(edit draft, path)
+    ui.run(edit app, options, (edit state, edit provider) => with ui.View = edit provider {
+      view.screen(edit state, path)
     })
   }
 }

@@ -1,7 +1,6 @@
 // The questions after a save that's refused, or finds that something else has changed the file, and
 // the copy that they offer. These tests run the real main.
 import server/scenarios { HostProcess, main_host, read_file, write_file }
-import ../show { Show }
 import ../show_file
 import ../templates
 import ../test_helpers/model { Broken, Saving }

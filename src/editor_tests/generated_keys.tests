@@ -2,7 +2,7 @@
 import system { FakeDisk }
 import extra/tui
 import ../app { App }
-import ../show { Level, Show }
+import ../show { Level }
 import ../show_file
 import ../templates
 import ../test_helpers/editors { Editor, after }

@@ -3,7 +3,6 @@
 import server/scenarios {
   HostProcess, becomes_true, main_host, read_file, set_disk_fault, start_command,
 }
-import ../show { Show }
 import ../show_file
 import ../templates
 import ../test_helpers/processes { run_scene }
